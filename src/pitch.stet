@@ -1,0 +1,96 @@
+// Pitches as they're spelled on a staff, and the clefs and keys that give a row its pitch.
+
+// `semitones` counts up from C, and `fifths` is the letter's place on the circle of fifths.
+pub table Letter | symbol: Str | semitones: Int | fifths: Int {
+  c              | "C"         | 0              | 0
+  d              | "D"         | 2              | 2
+  e              | "E"         | 4              | 4
+  f              | "F"         | 5              | -1
+  g              | "G"         | 7              | 1
+  a              | "A"         | 9              | 3
+  b              | "B"         | 11             | 5
+}
+
+// The semitones that a note is raised by, from a double flat to a double sharp.
+pub type Alteration = Int where -2 <= it <= 2
+
+table suffix(alteration: Alteration) -> Str {
+  -2 => "bb"
+  -1 => "b"
+  0  => ""
+  1  => "#"
+  2  => "##"
+}
+
+// A step counts letters up from C-1, which is MIDI's lowest note, so middle C is step 35.
+pub data Pitch { step: Int, alteration: Alteration }
+
+fn letter_of(step: Int) -> Letter { Letter.all[step.floor_mod(7)] }
+
+pub fn Pitch.midi(self) -> Int {
+  12 * @step.floor_div(7) + letter_of(@step).semitones + @alteration
+}
+
+pub fn Pitch.is_in_range(self) -> Bool { 0 <= @midi() <= 127 }
+
+pub fn Pitch.name(self) -> Text {
+  "{letter_of(@step).symbol}{suffix(@alteration)}{@step.floor_div(7) - 1}"
+}
+
+pub table Clef | bottom_line_step: Int {
+  treble       | 37
+  alto         | 31
+  tenor        | 29
+  bass         | 25
+}
+
+// A position counts lines and spaces up from the staff's bottom line, which is 0.
+pub fn Clef.step_at(self, position: Int) -> Int { @bottom_line_step + position }
+
+// The number of sharps in a key signature, or of flats if it's negative.
+pub type Fifths = Int where -7 <= it <= 7
+
+// `tonic_fifths` is how far the tonic is around the circle of fifths from the major key's.
+pub table Mode | tonic_fifths: Int {
+  major        | 0
+  minor        | 3
+}
+
+pub data Key { fifths: Fifths, mode: Mode }
+
+const order_of_sharps: [Letter; 7] = [:f, :c, :g, :d, :a, :e, :b]
+
+pub fn Key.alteration_at(self, step: Int) -> Alteration {
+  // A key sharpens the first letters of F C G D A E B, or flattens the last, in every octave.
+  claim every place in 0..7 {
+    if order_of_sharps[place] == letter_of(step) {
+      result == if place < @fifths { 1 } else if place >= 7 + @fifths { -1 } else { 0 }
+    }
+  }
+
+  (@fifths + 5 - letter_of(step).fifths).floor_div(7)
+}
+
+fn Key.tonic_name(self) -> Text {
+  step = 4 * (@fifths + @mode.tonic_fifths)  // A fifth is four steps.
+  "{letter_of(step).symbol}{suffix(@alteration_at(step))}"
+}
+
+pub fn Key.name(self) -> Text { "{@tonic_name()} {@mode.name}" }
+
+// Reads a name such as "Bb", "F# minor" or "F#m". A key is major unless it says otherwise.
+pub fn Key.from_name(name: Str) -> Key? {
+  (tonic, mode) = match name.words().list() {
+    [word] if word.ends_with("m") => (word.trim_suffix("m"), Mode.minor)
+    [word] => (word, Mode.major)
+    [word, mode_name] => (word, try Mode.from_name(mode_name))
+    else => return none
+  }
+
+  for fifths in -7..=7 {
+    key = Key { fifths, mode }
+    if key.tonic_name() == tonic { return key }
+  }
+
+  none
+}
