@@ -1,0 +1,63 @@
+// Note values, and the exact lengths that they stand for.
+
+// Time is counted in ticks. One is what the second dot adds to a 64th, so nothing is ever rounded.
+pub const ticks_per_whole = 256
+
+// `flags` is also the number of beams.
+pub table Shape | denominator: Int | flags: Int {
+  whole         | 1                | 0
+  half          | 2                | 0
+  quarter       | 4                | 0
+  eighth        | 8                | 1
+  sixteenth     | 16               | 2
+  thirty_second | 32               | 3
+  sixty_fourth  | 64               | 4
+}
+
+pub fn Shape.with_denominator(denominator: Int) -> Shape? {
+  Shape.all.first_where(shape => shape.denominator == denominator)
+}
+
+pub fn Shape.ticks(self) -> Int { ticks_per_whole / @denominator }
+
+pub type Dots = Int where 0 <= it <= 2
+pub data Value { shape: Shape, dots: Dots = 0 }
+pub type ValueTicks = Int where 0 < it < 2 * ticks_per_whole
+
+pub fn Value.ticks(self) -> ValueTicks {
+  // The length is exactly 1, 3/2 or 7/4 of the shape's fraction of a whole note.
+  claim 4 * result * @shape.denominator == [4, 6, 7][@dots] * ticks_per_whole
+
+  plain = @shape.ticks()
+  2 * plain - (plain >> @dots)
+}
+
+// Writes a time as a fraction of a whole note, in lowest terms, such as "3/8" or "2".
+pub fn fraction(ticks: Int) -> Text {
+  common = ticks.gcd(ticks_per_whole)
+  if common == ticks_per_whole { return "{ticks / common}" }
+  "{ticks / common}/{ticks_per_whole / common}"
+}
+
+pub type Count = Int where 1 <= it <= 1_000_000_000
+
+// A length as a time signature gives it, where 6/8 isn't the same as 3/4.
+pub data Meter { beats: Count, unit: Shape }
+
+pub fn Meter.ticks(self) -> Int { @beats * @unit.ticks() }
+
+pub fn Meter.name(self) -> Text { "{@beats}/{@unit.denominator}" }
+
+pub fn Meter.from_name(name: Str) -> Meter? {
+  (above, some(below)) = name.cut('/') else return none
+  Meter { beats: try parse_count(above), unit: try Shape.with_denominator(try parse_count(below)) }
+}
+
+pub fn parse_count(digits: Str) -> Count? { Count.of(try digits.parse_digits(10)) }
+
+// Writes a time in seconds, to the nearest millisecond, at `tempo` quarter notes a minute.
+pub fn seconds(ticks: Int, tempo: Count) -> Text {
+  milliseconds = ticks.mul_div(60_000, tempo * Shape.quarter.ticks(), :half_even)
+    else panic("no tune that fits in memory lasts that long")
+  "{milliseconds / 1000}.{(milliseconds % 1000).zero_pad(3)}"
+}

@@ -1,0 +1,28 @@
+test "each dot adds half as much again" {
+  expect Shape.all.map(shape => fraction(Value { shape }.ticks())).join(" ")
+    == "1 1/2 1/4 1/8 1/16 1/32 1/64"
+  expect fraction(Value { shape: :quarter, dots: 1 }.ticks()) == "3/8"
+  expect fraction(Value { shape: :sixty_fourth, dots: 2 }.ticks()) == "7/256"
+}
+
+test "a fraction is exact and in lowest terms" (ticks: u16) {
+  text = fraction(ticks)
+  (above, below) = text.cut('/')
+  numerator = above.to_int() else panic("not a number")
+  denominator = (below else "1").to_int() else panic("not a number")
+  expect numerator * 256 == Int(ticks) * denominator
+  expect numerator.gcd(denominator) == 1
+}
+
+test "time signatures" {
+  expect Meter.from_name("6/8")?.ticks() == 192
+  expect Meter.from_name("6/8")?.name() == "6/8"
+  expect Meter.from_name(each("", "4", "0/4", "4/0", "4/3", "-1/4", "4/4/4", "99999999999/4"))
+    is none
+}
+
+test "seconds follow the tempo" {
+  expect seconds(0, 120) == "0.000"
+  expect seconds(256, 120) == "2.000"
+  expect seconds(64, 90) == "0.667"
+}
