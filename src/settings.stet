@@ -1,0 +1,61 @@
+// The lines above the first staff, such as "clef: bass".
+import ./pitch { Clef, Key }
+import ./problem { Place }
+import ./rhythm { Count, Meter, parse_count }
+
+pub data Settings {
+  title: Text? = none,
+  clef: Clef = :treble,
+  key: Key = Key { fifths: 0, mode: :major },
+  time: Meter = Meter { beats: 4, unit: :quarter },
+  tempo: Count = 120,
+}
+
+table Field | expected: Str {
+  title     | "some text"
+  clef      | "treble, alto, tenor or bass"
+  key       | "a key of up to seven sharps or flats, such as Bb or F# minor"
+  time      | "a time signature, such as 3/4 or 6/8"
+  tempo     | "a whole number of quarter notes a minute, such as 120"
+}
+
+pub fn is_comment(line: Str) -> Bool { line.trim_start().starts_with("%") }
+
+// A setting's name is a word at the left margin, which no row of a staff has before a colon.
+pub fn is_setting(line: Str) -> Bool {
+  (name, value) = line.cut(':')
+  value is not none and name.size > 1 and name.bytes.all(byte => byte.is_letter())
+}
+
+// Returns none if `value` doesn't suit the field.
+fn Settings.with_field(self, field: Field, value: Str) -> Settings? {
+  if value.is_empty() { return none }
+  match field {
+    :title => Settings { ..self, title: value }
+    :clef => Settings { ..self, clef: try Clef.from_name(value) }
+    :key => Settings { ..self, key: try Key.from_name(value) }
+    :time => Settings { ..self, time: try Meter.from_name(value) }
+    :tempo => Settings { ..self, tempo: try parse_count(value) }
+  }
+}
+
+// Returns the settings, and the index of the first line of music.
+pub fn read(lines: [Str]) -> (Settings, Int) {
+  var settings = Settings {}, seen = List<Field>()
+  for index, line in lines {
+    if line.is_blank() or is_comment(line) { continue }
+    if not is_setting(line) { return (settings, index) }
+
+    place = Place { line: index + 1, column: 1 }
+    (name, some(value)) = line.cut(':') else panic("a setting has a colon")
+    field = Field.from_name(name)
+      else fail place.problem("a setting is one of {Field.all.map(known => known.name).join(", ")}")
+
+    if seen.has(field) { fail place.problem("{name} is set twice") }
+    seen.push(field)
+    settings = settings.with_field(field, value.trim())
+      else fail place.problem("{name} has to be {field.expected}")
+  }
+
+  (settings, lines.size)
+}
