@@ -1,0 +1,138 @@
+// Finds the staves in a text, and keeps track of which of their characters have been read.
+import ./problem { Place }
+import ./settings { is_comment, is_setting }
+
+// Positions count up from the bottom line. The even ones are lines, and the odd ones are spaces.
+pub const top_line = 8
+pub const middle_line = 4
+
+pub data Cell { position: Int, column: Int }
+
+pub fn Cell.up(self, rows: Int) -> Cell { Cell { ..self, position: @position + rows } }
+pub fn Cell.right(self, columns: Int) -> Cell { Cell { ..self, column: @column + columns } }
+
+// The five lines and four spaces, with the rows above and below that belong to them.
+pub type Staff {
+  rows: List<List<u8>>,
+  read_cells: Set<Cell> = Set(),
+  first_line: Int,  // The number of the first row's line in the file.
+  highest: Int,     // The first row's position.
+}
+
+// Returns the character in a cell, which is a space beyond the text.
+pub fn Staff.at(self, cell: Cell) -> u8 {
+  row = @rows.get(@highest - cell.position) else return ' '
+  row.get(cell.column) else ' '
+}
+
+pub fn Staff.place(self, cell: Cell) -> Place {
+  Place { line: @first_line + @highest - cell.position, column: cell.column + 1 }
+}
+
+pub fn Staff.mark_read(edit self, cell: Cell) { @read_cells.add(cell) }
+
+pub fn Staff.is_read(self, cell: Cell) -> Bool { @read_cells.has(cell) }
+
+// Returns the unread cells that hold one of `symbols`, from left to right and then downward.
+pub fn Staff.unread(self, symbols: fn(u8) -> Bool) -> List<Cell> {
+  var cells = List<Cell>()
+  for index, row in @rows {
+    for column, symbol in row {
+      cell = Cell { position: @highest - index, column }
+      if symbols(symbol) and not @is_read(cell) { cells.push(cell) }
+    }
+  }
+
+  cells.sort_by_int(cell => cell.column)
+  cells
+}
+
+const five_lines =
+  "a staff is five lines of dashes from the left margin, with a row between each two"
+
+fn start_of(index: Int) -> Place { Place { line: index + 1, column: 1 } }
+
+fn starts_at_margin(line: Str) -> Bool { line.starts_with("-") or line.starts_with("|") }
+
+fn is_empty_row(line: Str) -> Bool { line.is_blank() or is_comment(line) }
+
+// A missing or extra row would change every pitch beyond it, so lines and spaces have to alternate.
+fn check_five_lines(lines: [Str], top: Int) {
+  for offset in 0..=top_line {
+    row = lines.get(top + offset) else fail start_of(top).problem(five_lines)
+    fits = if offset % 2 == 0 { starts_at_margin(row) and row.has('-') } else { not row.has('-') }
+    if not fits { fail start_of(top + offset).problem(five_lines) }
+  }
+}
+
+fn check_row(row: Str, position: Int, start: Place) {
+  if is_setting(row) { fail start.problem("settings go above the first staff") }
+  if row.bytes.find_where(byte => byte is not ' '..='~') is some(index) {
+    place = Place { ..start, column: index + 1 }
+    fail place.problem("a staff can't hold a tab, or anything else but printable ASCII")
+  }
+
+  if position % 2 != 0 and row.find('-') is some(index) {
+    fail Place { ..start, column: index + 1 }.problem("this ledger line is on a space's row")
+  }
+}
+
+// Makes a staff of `lines[from..to]`, whose top line is `lines[top]`.
+fn cut_staff(lines: [Str], from: Int, top: Int, to: Int) -> Staff {
+  var rows = List<List<u8>>()
+  for index in from..to {
+    row: Str = if is_empty_row(lines[index]) { "" } else { lines[index] }
+    check_row(row, top_line + top - index, start_of(index))
+    rows.push(row.bytes)
+  }
+
+  Staff { rows, first_line: from + 1, highest: top_line + top - from }
+}
+
+// The rows from `from` to `to` lie between two staves, which divide them at the widest blank gap.
+// Returns the first row that belongs to the second staff.
+fn dividing_row(lines: [Str], from: Int, to: Int) -> Int {
+  var widest = 0, gap = 0, row: Int? = none
+  for index in from..to {
+    gap = if is_empty_row(lines[index]) { gap + 1 } else { 0 }
+    if gap == widest { row = none }
+    if gap > widest {
+      widest = gap
+      row = index + 1
+    }
+  }
+
+  row else fail start_of(to).problem("can't tell where this staff begins: widen the gap above it")
+}
+
+// Returns the staves in `lines[first_row..]`. Every one of those lines belongs to one of them.
+pub fn find_staves(lines: [Str], first_row: Int) -> List<Staff> {
+  var tops = List<Int>(), index = first_row
+  while index < lines.size {
+    if starts_at_margin(lines[index]) {
+      check_five_lines(lines, index)
+      tops.push(index)
+      index += top_line
+    }
+
+    index += 1
+  }
+
+  if tops.is_empty() {
+    fail start_of(first_row).problem("there's no staff: {five_lines}")
+  }
+
+  var staves = List<Staff>(), from = first_row
+  for number, top in tops {
+    to = if tops.get(number + 1) is some(next) {
+      dividing_row(lines, top + top_line + 1, next)
+    } else {
+      lines.size
+    }
+
+    staves.push(cut_staff(lines, from, top, to))
+    from = to
+  }
+
+  staves
+}

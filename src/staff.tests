@@ -1,0 +1,41 @@
+const bare = "---\n\n---\n\n---\n\n---\n\n---\n"
+
+// Returns the positions of the heads on each staff.
+fn heads_in(text: Str) -> List<List<Int>> {
+  find_staves(text.lines(), 0)
+    .map(staff => staff.unread(symbol => symbol == 'O').map(cell => cell.position))
+}
+
+fn problem_in(text: Str) -> Text {
+  _ = heads_in(text) catch problem { return problem.describe() }
+  "no problem"
+}
+
+test "rows above and below the lines continue the positions" {
+  expect heads_in(" -O-\n\n{bare}    O\n    -O-\n") == [[10, -1, -2]]
+  expect heads_in("{bare}% A comment counts as a blank row.\n -O-\n") == [[-2]]
+}
+
+test "rows between two staves are divided at the widest gap" {
+  expect heads_in("{bare}\n -O-\n\n\n O\n{bare}") == [[-2], [9]]
+  expect heads_in("{bare} O\n\n\n -O-\n\n{bare}") == [[-1], [10]]
+  expect problem_in("{bare}\n -O-\n\n{bare}").starts_with("13:1: can't tell where this staff")
+  expect problem_in("{bare}{bare}").starts_with("10:1: can't tell where this staff")
+}
+
+test "a cell knows its place in the file" {
+  staves = find_staves("key: G\n{bare}\n  O\n{bare}".lines(), 1)
+  expect staves[1].at(Cell { position: 9, column: 2 }) == 'O'
+  expect staves[1].place(Cell { position: 9, column: 2 }) == Place { line: 12, column: 3 }
+}
+
+test "a staff with the wrong rows is refused" {
+  expect problem_in("") == "1:1: there's no staff: {five_lines}"
+  expect problem_in("---\n---\n---\n---\n---\n") == "2:1: {five_lines}"
+  expect problem_in("---\n\n---\n\n---\n\n---\n") == "1:1: {five_lines}"
+  expect problem_in("---\n\n\n{bare}") == "3:1: {five_lines}"
+  expect problem_in("{bare}\n---\n") == "11:1: {five_lines}"
+  expect problem_in("{bare} -O-\n") == "10:2: this ledger line is on a space's row"
+  expect problem_in("{bare}key: G\n") == "10:1: settings go above the first staff"
+  expect problem_in("{bare} {each("\t", "♯")}O\n").starts_with("10:2: a staff can't hold a tab")
+}
