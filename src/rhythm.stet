@@ -14,7 +14,8 @@ pub table Shape | denominator: Int | flags: Int {
   sixty_fourth  | 64               | 4
 }
 
-pub fn Shape.with_denominator(denominator: Int) -> Shape? {
+pub fn Shape.with_denominator(digits: Str) -> Shape? {
+  denominator = try parse_count(digits)
   Shape.all.first_where(shape => shape.denominator == denominator)
 }
 
@@ -50,7 +51,7 @@ pub fn Meter.name(self) -> Text { "{@beats}/{@unit.denominator}" }
 
 pub fn Meter.from_name(name: Str) -> Meter? {
   (above, some(below)) = name.cut('/') else return none
-  Meter { beats: try parse_count(above), unit: try Shape.with_denominator(try parse_count(below)) }
+  Meter { beats: try parse_count(above), unit: try Shape.with_denominator(below) }
 }
 
 pub fn parse_count(digits: Str) -> Count? { Count.of(try digits.parse_digits(10)) }

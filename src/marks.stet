@@ -1,0 +1,96 @@
+// Reads the notes, rests and bar lines that are drawn on one staff, without working out any pitch.
+import ./rhythm { Dots, Shape, Value }
+import ./staff { Cell, Staff, top_line }
+import ./stems { Stem, is_filled_head, is_head, read_stems }
+
+pub data Head { stem: Stem? }
+
+// A note, or a rest if it has no head.
+pub data Mark { cell: Cell, value: Value, head: Head? }
+
+// Both lists run from left to right, and a bar line is its column.
+pub data Marks { marks: List<Mark>, bar_lines: List<Int> }
+
+// Reads the characters from `cell` rightward for as long as they're wanted, and moves past them.
+fn read_run(edit staff: Staff, edit cell: Cell, is_wanted: fn(u8) -> Bool) -> Text {
+  var run = ""
+  while is_wanted(staff.at(cell)) {
+    run.push_char(Char(staff.at(cell)))
+    staff.mark_read(cell)
+    cell = cell.right(1)
+  }
+
+  run
+}
+
+fn read_dots(edit staff: Staff, edit cell: Cell) -> Dots {
+  place = staff.place(cell)
+  dots = read_run(edit staff, edit cell, symbol => symbol == '.')
+  Dots.of(dots.size) else fail place.problem("there can't be more than two dots")
+}
+
+fn read_rest(edit staff: Staff, cell: Cell) -> Mark {
+  staff.mark_read(cell)
+  var next = cell.right(1)
+  digits = read_run(edit staff, edit next, symbol => symbol.is_digit())
+  shape = Shape.with_denominator(digits)
+    else fail staff.place(cell).problem("a rest is r1, r2, r4, r8, r16, r32 or r64")
+  Mark { cell, value: Value { shape, dots: read_dots(edit staff, edit next) }, head: none }
+}
+
+fn shape_of(staff: Staff, head: Cell, stem: Stem?) -> Shape {
+  if not is_filled_head(staff.at(head)) {
+    return if stem is none { :whole } else { :half }
+  }
+
+  if stem is none { fail staff.place(head).problem("a filled head needs a stem") }
+  :quarter
+}
+
+// Returns a note for each of the head's stems, or one if it has none.
+fn read_notes(edit staff: Staff, cell: Cell) -> List<Mark> {
+  staff.mark_read(cell)
+  var next = cell.right(1)
+  dots = read_dots(edit staff, edit next)
+
+  var stems: List<Stem?> = read_stems(edit staff, cell).map(stem => some(stem))
+  if stems.is_empty() { stems.push(none) }
+  stems.map(stem => {
+    Mark { cell, value: Value { shape: shape_of(staff, cell, stem), dots }, head: Head { stem } }
+  })
+}
+
+// Stems are drawn with the same character, so they have to be read first.
+fn read_bar_lines(edit staff: Staff) -> List<Int> {
+  var columns = List<Int>()
+  for top in staff.unread(symbol => symbol == '|') {
+    if top.position != top_line { continue }
+    if every rows in 0..=top_line { staff.at(top.up(-rows)) == '|' } {
+      for rows in 0..=top_line { staff.mark_read(top.up(-rows)) }
+      columns.push(top.column)
+    }
+  }
+
+  columns
+}
+
+table why_stray(symbol: u8) -> Str {
+  '|'  => "isn't part of a stem, or of a bar line from the top line to the bottom"
+  '.'  => "doesn't follow a head or a rest"
+  else => "means nothing here"
+}
+
+pub fn read_marks(take staff: Staff) -> Marks {
+  var marks = List<Mark>()
+  for cell in staff.unread(symbol => symbol == 'r') { marks.push(read_rest(edit staff, cell)) }
+  for cell in staff.unread(is_head) { marks.append(read_notes(edit staff, cell)) }
+  marks.sort_by_int(mark => mark.cell.column)
+  bar_lines = read_bar_lines(edit staff)
+
+  if staff.unread(symbol => symbol is not ' ' | '-').first() is some(cell) {
+    symbol = staff.at(cell)
+    fail staff.place(cell).problem("this '{Char(symbol)}' {why_stray(symbol)}")
+  }
+
+  Marks { marks, bar_lines }
+}

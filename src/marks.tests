@@ -1,0 +1,53 @@
+import ./rhythm { fraction }
+import ./staff { find_staves }
+
+fn marks_in(text: Str) -> Marks { read_marks(find_staves(text.lines(), 0)[0]) }
+
+fn lengths_in(text: Str) -> Text {
+  marks_in(text).marks.map(mark => fraction(mark.value.ticks())).join(" ")
+}
+
+// Draws `rows` over a blank staff from its top line down, and returns why it can't be read.
+fn problem_in(rows: [Str]) -> Text {
+  var text = ""
+  for index in 0..9 {
+    row: Str = rows.get(index) else ""
+    text += if index % 2 == 0 { "--{row.replace(" ", "-")}--\n" } else { "  {row}\n" }
+  }
+
+  _ = marks_in(text) catch problem { return problem.describe() }
+  "no problem"
+}
+
+test "heads, stems and dots give lengths" {
+  text = """
+    |--------------------|----------------------||
+    |              @.    |  o..                 ||
+    |------|-------|-----|--|-------------------||
+    |      |   |   |     |  |   r4   r16.       ||
+    |--O---|---|---|-----|--|-------------r1----||
+    |      O   |         |                      ||
+    |----------*---------|----------------------||
+    |                    |                      ||
+    |--------------------|----------------------||
+    """
+  expect lengths_in(text) == "1 1/2 1/4 3/8 7/8 1/4 3/32 1"
+  expect marks_in(text).marks.map(mark => mark.cell.position) == [4, 3, 2, 7, 7, 5, 5, 4]
+  expect marks_in(text).bar_lines == [0, 21, 44, 45]
+}
+
+test "a stem that crosses the whole staff isn't a bar line" {
+  text = "{"--|--|\n  |  |\n".repeat(4)}--|--|\n  @\n"
+  expect lengths_in(text) == "1/4"
+  expect marks_in(text).bar_lines == [5]
+}
+
+test "a mark that can't be read is refused" {
+  expect problem_in(["@"]) == "1:3: a filled head needs a stem"
+  expect problem_in(["@", "|", "@"]) == "3:3: two heads can't share a stem"
+  expect problem_in(["O..."]) == "1:4: there can't be more than two dots"
+  expect problem_in(["O ."]) == "1:5: this '.' doesn't follow a head or a rest"
+  expect problem_in(["", "Q"]) == "2:3: this 'Q' means nothing here"
+  expect problem_in(["|", "|", "|"]).starts_with("1:3: this '|' isn't part of a stem")
+  expect problem_in([each("r", "r3", "r128")]).starts_with("1:3: a rest is r1, r2")
+}
