@@ -1,3 +1,4 @@
+import ./pictures { on_staff }
 import ./rhythm { fraction }
 import ./staff { find_staves }
 
@@ -7,15 +8,8 @@ fn lengths_in(text: Str) -> Text {
   marks_in(text).marks.map(mark => fraction(mark.value.ticks())).join(" ")
 }
 
-// Draws `rows` over a blank staff from its top line down, and returns why it can't be read.
 fn problem_in(rows: [Str]) -> Text {
-  var text = ""
-  for index in 0..9 {
-    row: Str = rows.get(index) else ""
-    text += if index % 2 == 0 { "--{row.replace(" ", "-")}--\n" } else { "  {row}\n" }
-  }
-
-  _ = marks_in(text) catch problem { return problem.describe() }
+  _ = marks_in(on_staff(rows)) catch problem { return problem.describe() }
   "no problem"
 }
 

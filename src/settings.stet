@@ -40,7 +40,7 @@ fn Settings.with_field(self, field: Field, value: Str) -> Settings? {
 }
 
 // Returns the settings, and the index of the first line of music.
-pub fn read(lines: [Str]) -> (Settings, Int) {
+pub fn read_settings(lines: [Str]) -> (Settings, Int) {
   var settings = Settings {}, seen = List<Field>()
   for index, line in lines {
     if line.is_blank() or is_comment(line) { continue }

@@ -1,10 +1,10 @@
 fn problem_in(text: Str) -> Text {
-  _ = read(text.lines()) catch problem { return problem.describe() }
+  _ = read_settings(text.lines()) catch problem { return problem.describe() }
   "no problem"
 }
 
 test "every setting has a default" {
-  (settings, first_row) = read(["|----|"])
+  (settings, first_row) = read_settings(["|----|"])
   expect settings.clef == :treble and settings.key.name() == "C major"
   expect settings.time.name() == "4/4" and settings.tempo == 120
   expect first_row == 0
@@ -20,7 +20,7 @@ test "settings are read up to the music" {
     tempo: 72,
   }
 
-  expect read(text.lines()) == (expected, 8)
+  expect read_settings(text.lines()) == (expected, 8)
 }
 
 test "a bad setting is refused" {

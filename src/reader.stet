@@ -1,0 +1,76 @@
+// Turns a text into a tune: groups the marks into bars, and works out each note's pitch.
+import ./marks { Mark, read_marks }
+import ./pitch { Pitch }
+import ./problem { Place }
+import ./settings { Settings, read_settings }
+import ./staff { Cell, Staff, find_staves, top_line }
+import ./tune { Bar, Event, Note, Tune }
+
+data WrittenBar { place: Place, marks: List<Mark> }
+
+// The end of a staff ends a bar too. Bar lines that touch are a double bar, with no bar between.
+fn split_into_bars(staff: Staff) -> List<WrittenBar> {
+  found = read_marks(staff)
+  var bars = List<WrittenBar>(), remaining: [Mark] = found.marks, left: Int? = none
+  for right in found.bar_lines {
+    count = remaining.partition_point(mark => mark.cell.column < right)
+    if remaining.get(count) is some(mark) and mark.cell.column == right {
+      fail staff.place(mark.cell).problem("this is in a bar line's column, so it's in neither bar")
+    }
+
+    if count > 0 or (left is some(column) and right - column > 1) {
+      bars.push(WrittenBar { place: corner(staff, left), marks: remaining[..count] })
+    }
+
+    remaining = remaining[count..]
+    left = right
+  }
+
+  if not remaining.is_empty() {
+    bars.push(WrittenBar { place: corner(staff, left), marks: remaining })
+  }
+
+  bars
+}
+
+// Returns the top left corner of the bar that follows a bar line, or else of the staff.
+fn corner(staff: Staff, bar_line: Int?) -> Place {
+  staff.place(Cell { position: top_line, column: bar_line else 0 })
+}
+
+fn read_bar(staff: Staff, written: WrittenBar, settings: Settings) -> Bar {
+  var events = List<Event>()
+  for index, mark in written.marks {
+    place = staff.place(mark.cell)
+    if index > 0 and written.marks[index - 1].cell.column == mark.cell.column {
+      fail place.problem("a voice can only have one note or rest in a column")
+    }
+
+    var note: Note? = none
+    if mark.head is not none {
+      step = settings.clef.step_at(mark.cell.position)
+      pitch = Pitch { step, alteration: settings.key.alteration_at(step) }
+      if not pitch.is_in_range() { fail place.problem("{pitch.name()} is outside MIDI's range") }
+      note = Note { pitch }
+    }
+
+    events.push(Event { value: mark.value, note })
+  }
+
+  Bar { place: written.place, voices: [events] }
+}
+
+pub fn read_tune(text: Str) -> Tune {
+  lines = text.lines()
+  (settings, first_row) = read_settings(lines)
+  var bars = List<Bar>()
+  for staff in find_staves(lines, first_row) {
+    for written in split_into_bars(staff) { bars.push(read_bar(staff, written, settings)) }
+  }
+
+  if bars.is_empty() {
+    fail Place { line: first_row + 1, column: 1 }.problem("there are no bars")
+  }
+
+  Tune { settings, bars }
+}

@@ -1,0 +1,36 @@
+import ./pictures { on_staff }
+
+// Returns the pitches, with r for a rest and | between bars.
+fn pitches_in(text: Str, voice: Int = 0) -> Text {
+  read_tune(text).bars
+    .map(bar => bar.voices[voice].map(event => event.note?.pitch.name() else "r").join(" "))
+    .join(" | ")
+}
+
+fn problem_in(text: Str) -> Text {
+  _ = read_tune(text) catch problem { return problem.describe() }
+  "no problem"
+}
+
+test "the row, the clef and the key give the pitch" {
+  staff = on_staff(["O    !      ", "  O    r4", "", "", "          O"])
+  expect pitches_in(staff) == "F5 E5 | r B4"
+  expect pitches_in("key: G\n{staff}") == "F#5 E5 | r B4"
+  expect pitches_in("clef: bass\nkey: Eb\n{staff}") == "Ab3 G3 | r D3"
+}
+
+test "bar lines and the ends of staves divide the bars" {
+  expect pitches_in(on_staff(["! O !! O !!"])) == "F5 | F5"
+  expect pitches_in(on_staff(["! O !  ! O"])) == "F5 |  | F5"
+  expect pitches_in("{on_staff(["O"])}\n{on_staff(["r1"])}") == "F5 | r"
+  expect read_tune(on_staff(["O ! O"])).bars.map(bar => bar.place.column) == [1, 5]
+}
+
+test "notes that can't be placed are refused" {
+  expect problem_in(on_staff([" "])) == "1:1: there are no bars"
+  expect problem_in(on_staff(["O", "", "O"])).starts_with("3:3: a voice can only have one note")
+  expect problem_in(on_staff(["!", "O"], above: 3))
+    .starts_with("2:3: this is in a bar line's column")
+  expect pitches_in(on_staff(["O"], above: 29)) == "G9"
+  expect problem_in(on_staff(["O"], above: 30)) == "1:3: A9 is outside MIDI's range"
+}

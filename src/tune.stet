@@ -1,0 +1,22 @@
+// A tune as music, with nothing left of how it was laid out.
+import ./pitch { Pitch }
+import ./problem { Place }
+import ./rhythm { Value }
+import ./settings { Settings }
+
+pub data Note { pitch: Pitch }
+
+// A note, or a rest if it has none.
+pub data Event { value: Value, note: Note? }
+
+// Has each voice's events, in order. `place` is where the bar began in the text.
+pub data Bar { place: Place, voices: List<List<Event>> }
+
+pub data Tune { settings: Settings, bars: List<Bar> }
+
+pub fn total_ticks(events: [Event]) -> Int { events.sum(event => event.value.ticks()) }
+
+// A bar lasts as long as it's written, even if that's wrong.
+pub fn Bar.ticks(self) -> Int {
+  @voices.map(events => total_ticks(events)).max() else panic("a tune has at least one voice")
+}
