@@ -1,0 +1,64 @@
+// These tests run the real main on a simulated machine.
+import server/scenarios { CommandResult, run_command, start_command }
+import ./pictures { on_staff }
+
+const waltz = """
+  key: G
+  time: 3/4
+  tempo: 90
+
+  |--@-----------|-------||
+  |  |           |       ||
+  |--|-----------|-------||
+  |  |       |   |   |   ||
+  |-----r4---|---|---|---||
+  |          @   |   |   ||
+  |--------------|---O.--||
+  |              |       ||
+  |--------------|-------||
+  """
+
+const heading = "voice\tbar\tstart\tlength\tpitch\tmidi\tstart_s\tend_s\n"
+
+// Turns rows whose cells are separated by spaces into a note list.
+fn list_of(rows: [Str]) -> Text {
+  heading + rows.map(row => "{row.replace(" ", "\t")}\n").join("")
+}
+
+fn with_tool(scene: fn()) {
+  scenarios.run(main, autostart: false, files: [("waltz", waltz), ("bad", on_staff(["@"]))], scene)
+}
+
+test "notes lists a file or standard input" with scenarios {
+  stdout = list_of([
+    "1 1 0 1/4 F#5 78 0.000 0.667",
+    "1 1 1/2 1/4 A4 69 1.333 2.000",
+    "1 2 3/4 3/4 G4 67 2.000 4.000",
+  ])
+
+  with_tool(() => {
+    expect run_command("notes waltz") == CommandResult { stdout }
+    expect run_command("notes", input: waltz) == CommandResult { stdout }
+    expect run_command("notes -", input: "\u{feff}{waltz.replace("\n", "\r\n")}")
+      == CommandResult { stdout }
+  })
+}
+
+test "input that can't be read ends with 2 and no output" with scenarios {
+  with_tool(() => {
+    expect run_command("notes bad")
+      == CommandResult { exit_code: 2, stderr: "bad:1:3: a filled head needs a stem\n" }
+    expect run_command("notes", input: "").stderr.starts_with("<stdin>:1:1: there's no staff")
+    expect run_command("notes x")
+      == CommandResult { exit_code: 2, stderr: "staves: \"x\": no such file or folder\n" }
+    expect run_command("sing").exit_code == 2
+  })
+}
+
+test "a reader that goes away ends the tool with 141" with scenarios {
+  with_tool(() => {
+    process = start_command("notes waltz")
+    process.close_output()
+    expect process.wait_for_exit(1m) == 141
+  })
+}
