@@ -1,9 +1,10 @@
 // Reads the notes, rests and bar lines that are drawn on one staff, without working out any pitch.
+import ./pitch { Alteration }
 import ./rhythm { Dots, Shape, Value }
 import ./staff { Cell, Staff, top_line }
 import ./stems { Stem, is_filled_head, is_head, read_stems }
 
-pub data Head { stem: Stem? }
+pub data Head { sign: Alteration?, stem: Stem? }
 
 // A note, or a rest if it has no head.
 pub data Mark { cell: Cell, value: Value, head: Head? }
@@ -38,6 +39,28 @@ fn read_rest(edit staff: Staff, cell: Cell) -> Mark {
   Mark { cell, value: Value { shape, dots: read_dots(edit staff, edit next) }, head: none }
 }
 
+table sign_spelled(text: Str) -> Alteration? {
+  "bb"        => -2
+  "b"         => -1
+  "n"         => 0
+  "#"         => 1
+  "##" or "x" => 2
+  else        => none
+}
+
+fn is_sign(symbol: u8) -> Bool { symbol is '#' | 'b' | 'n' | 'x' }
+
+// Reads the accidental that's just left of a head, if there is one.
+fn read_sign(edit staff: Staff, head: Cell) -> Alteration? {
+  var cell = head
+  while is_sign(staff.at(cell.right(-1))) { cell = cell.right(-1) }
+  if cell == head { return none }
+
+  place = staff.place(cell)
+  sign_spelled(read_run(edit staff, edit cell, is_sign))
+    else fail place.problem("an accidental is #, b, n, ##, x or bb")
+}
+
 fn shape_of(staff: Staff, head: Cell, stem: Stem?) -> Shape {
   if not is_filled_head(staff.at(head)) {
     return if stem is none { :whole } else { :half }
@@ -50,13 +73,15 @@ fn shape_of(staff: Staff, head: Cell, stem: Stem?) -> Shape {
 // Returns a note for each of the head's stems, or one if it has none.
 fn read_notes(edit staff: Staff, cell: Cell) -> List<Mark> {
   staff.mark_read(cell)
+  sign = read_sign(edit staff, cell)
   var next = cell.right(1)
   dots = read_dots(edit staff, edit next)
 
   var stems: List<Stem?> = read_stems(edit staff, cell).map(stem => some(stem))
   if stems.is_empty() { stems.push(none) }
   stems.map(stem => {
-    Mark { cell, value: Value { shape: shape_of(staff, cell, stem), dots }, head: Head { stem } }
+    value = Value { shape: shape_of(staff, cell, stem), dots }
+    Mark { cell, value, head: Head { sign, stem } }
   })
 }
 
@@ -75,9 +100,10 @@ fn read_bar_lines(edit staff: Staff) -> List<Int> {
 }
 
 table why_stray(symbol: u8) -> Str {
-  '|'  => "isn't part of a stem, or of a bar line from the top line to the bottom"
-  '.'  => "doesn't follow a head or a rest"
-  else => "means nothing here"
+  '|'                      => "isn't part of a stem, or of a bar line from the top line to the bottom"
+  '.'                      => "doesn't follow a head or a rest"
+  '#' or 'b' or 'n' or 'x' => "isn't just left of a head"
+  else                     => "means nothing here"
 }
 
 pub fn read_marks(take staff: Staff) -> Marks {

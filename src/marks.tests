@@ -41,6 +41,8 @@ test "a mark that can't be read is refused" {
   expect problem_in(["@", "|", "@"]) == "3:3: two heads can't share a stem"
   expect problem_in(["O..."]) == "1:4: there can't be more than two dots"
   expect problem_in(["O ."]) == "1:5: this '.' doesn't follow a head or a rest"
+  expect problem_in(["# O"]) == "1:3: this '#' isn't just left of a head"
+  expect problem_in([each("#bO", "bbbO", "nnO")]) == "1:3: an accidental is #, b, n, ##, x or bb"
   expect problem_in(["", "Q"]) == "2:3: this 'Q' means nothing here"
   expect problem_in(["|", "|", "|"]).starts_with("1:3: this '|' isn't part of a stem")
   expect problem_in([each("r", "r3", "r128")]).starts_with("1:3: a rest is r1, r2")

@@ -1,6 +1,6 @@
 // Turns a text into a tune: groups the marks into bars, and works out each note's pitch.
+import ./accidentals { pitches_in_bar }
 import ./marks { Mark, read_marks }
-import ./pitch { Pitch }
 import ./problem { Place }
 import ./settings { Settings, read_settings }
 import ./staff { Cell, Staff, find_staves, top_line }
@@ -39,6 +39,7 @@ fn corner(staff: Staff, bar_line: Int?) -> Place {
 }
 
 fn read_bar(staff: Staff, written: WrittenBar, settings: Settings) -> Bar {
+  pitches = pitches_in_bar(written.marks, settings.clef, settings.key)
   var events = List<Event>()
   for index, mark in written.marks {
     place = staff.place(mark.cell)
@@ -47,9 +48,7 @@ fn read_bar(staff: Staff, written: WrittenBar, settings: Settings) -> Bar {
     }
 
     var note: Note? = none
-    if mark.head is not none {
-      step = settings.clef.step_at(mark.cell.position)
-      pitch = Pitch { step, alteration: settings.key.alteration_at(step) }
+    if pitches[index] is some(pitch) {
       if not pitch.is_in_range() { fail place.problem("{pitch.name()} is outside MIDI's range") }
       note = Note { pitch }
     }
