@@ -62,24 +62,34 @@ fn read_sign(edit staff: Staff, head: Cell) -> Alteration? {
 }
 
 fn shape_of(staff: Staff, head: Cell, stem: Stem?) -> Shape {
-  if not is_filled_head(staff.at(head)) {
-    return if stem is none { :whole } else { :half }
+  place = staff.place(head)
+  is_filled = is_filled_head(staff.at(head))
+  flags = stem?.flags else {
+    if is_filled { fail place.problem("a filled head needs a stem") }
+    return :whole
   }
 
-  if stem is none { fail staff.place(head).problem("a filled head needs a stem") }
-  :quarter
+  if flags == 0 {
+    return if is_filled { :quarter } else { :half }
+  }
+
+  if not is_filled {
+    fail place.problem("a hollow head can't have a flag or a beam")
+  }
+
+  Shape.all.first_where(shape => shape.flags == flags)
+    else fail place.problem("a stem can't have more than four flags or beams")
 }
 
 // Returns a note for each of the head's stems, or one if it has none.
-fn read_notes(edit staff: Staff, cell: Cell) -> List<Mark> {
+fn read_notes(edit staff: Staff, cell: Cell, stems: [Stem]) -> List<Mark> {
   staff.mark_read(cell)
   sign = read_sign(edit staff, cell)
   var next = cell.right(1)
   dots = read_dots(edit staff, edit next)
 
-  var stems: List<Stem?> = read_stems(edit staff, cell).map(stem => some(stem))
-  if stems.is_empty() { stems.push(none) }
-  stems.map(stem => {
+  choices: List<Stem?> = if stems.is_empty() { [none] } else { stems.map(stem => some(stem)) }
+  choices.map(stem => {
     value = Value { shape: shape_of(staff, cell, stem), dots }
     Mark { cell, value, head: Head { sign, stem } }
   })
@@ -102,6 +112,7 @@ fn read_bar_lines(edit staff: Staff) -> List<Int> {
 table why_stray(symbol: u8) -> Str {
   '|'                      => "isn't part of a stem, or of a bar line from the top line to the bottom"
   '.'                      => "doesn't follow a head or a rest"
+  '=' or '/' or '\\'       => "isn't attached to a stem"
   '#' or 'b' or 'n' or 'x' => "isn't just left of a head"
   else                     => "means nothing here"
 }
@@ -109,7 +120,10 @@ table why_stray(symbol: u8) -> Str {
 pub fn read_marks(take staff: Staff) -> Marks {
   var marks = List<Mark>()
   for cell in staff.unread(symbol => symbol == 'r') { marks.push(read_rest(edit staff, cell)) }
-  for cell in staff.unread(is_head) { marks.append(read_notes(edit staff, cell)) }
+
+  heads = staff.unread(is_head)
+  stems = read_stems(edit staff, heads)
+  for index, cell in heads { marks.append(read_notes(edit staff, cell, stems[index])) }
   marks.sort_by_int(mark => mark.cell.column)
   bar_lines = read_bar_lines(edit staff)
 

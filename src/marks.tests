@@ -30,6 +30,31 @@ test "heads, stems and dots give lengths" {
   expect marks_in(text).bar_lines == [0, 21, 44, 45]
 }
 
+test "each flag or beam halves a note" {
+  text = on_staff([
+    `|\  |\  |\  |\  |===|===|===|  |====|  @ `,
+    `|   |\  |\  |\  |   |===|   |  |   =|  | `,
+    `|   |   |\  |\  |   |   |   |  |    |  |/`,
+    `|   |   |   |\  @   |   |   @  @.   @  |/`,
+    `@   @   @   @       @   @                `,
+  ])
+  expect lengths_in(text) == "1/8 1/16 1/32 1/64 1/8 1/16 1/16 1/8 3/16 1/16 1/16"
+}
+
+test "a beam may be drawn over the ends of its stems" {
+  expect lengths_in(on_staff(["=========", "|   =====", "|   |   |", "@   @   @"]))
+    == "1/8 1/16 1/16"
+  expect lengths_in(on_staff(["@   @   @", "|   |   |", "=====   |"])) == "1/8 1/8 1/4"
+}
+
+test "a flag or a beam that can't be read is refused" {
+  expect problem_in(["|=== |", "@    @"]) == "1:6: this beam doesn't reach a stem"
+  expect problem_in(["| ===|", "@    @"]) == "1:5: this beam doesn't reach a stem"
+  expect problem_in(["=====", "", "|   |", "@   @"]) == "1:3: this '=' isn't attached to a stem"
+  expect problem_in(["|=|", "O @"]) == "2:3: a hollow head can't have a flag or a beam"
+  expect problem_in(["@ ", "|/", "|/", "|/", "|/", "|/"]).contains("more than four flags")
+}
+
 test "a stem that crosses the whole staff isn't a bar line" {
   text = "{"--|--|\n  |  |\n".repeat(4)}--|--|\n  @\n"
   expect lengths_in(text) == "1/4"

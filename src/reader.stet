@@ -38,6 +38,19 @@ fn corner(staff: Staff, bar_line: Int?) -> Place {
   staff.place(Cell { position: top_line, column: bar_line else 0 })
 }
 
+// Says whether a beam joins a mark to the first note among those that follow it.
+fn is_beamed(staff: Staff, mark: Mark, following: [Mark]) -> Bool {
+  columns = mark.head?.stem?.beamed_to else return false
+  if columns.is_empty() { return false }
+  if following.first_where(other => other.head is not none) is some(next) {
+    if next.value.shape.flags > 0 and columns.all(column => column == next.cell.column) {
+      return true
+    }
+  }
+
+  fail staff.place(mark.cell).problem("a beam has to lead to the next note of its voice and bar")
+}
+
 fn read_bar(staff: Staff, written: WrittenBar, settings: Settings) -> Bar {
   pitches = pitches_in_bar(written.marks, settings.clef, settings.key)
   var events = List<Event>()
@@ -50,7 +63,7 @@ fn read_bar(staff: Staff, written: WrittenBar, settings: Settings) -> Bar {
     var note: Note? = none
     if pitches[index] is some(pitch) {
       if not pitch.is_in_range() { fail place.problem("{pitch.name()} is outside MIDI's range") }
-      note = Note { pitch }
+      note = Note { pitch, is_beamed: is_beamed(staff, mark, written.marks[index + 1..]) }
     }
 
     events.push(Event { value: mark.value, note })

@@ -42,6 +42,14 @@ test "bar lines and the ends of staves divide the bars" {
   expect read_tune(on_staff(["O ! O"])).bars.map(bar => bar.place.column) == [1, 5]
 }
 
+test "a beam joins neighboring notes, over any rests" {
+  tune = read_tune(on_staff(["|=|======|  |=  |=|", "@ @  r8  @  @   @ @"]))
+  expect tune.bars[0].voices[0].map(event => event.note?.is_beamed else false)
+    == [true, true, false, false, false, true, false]
+  expect problem_in(on_staff(["|===|", "| O |", "@   @"]))
+    == "3:3: a beam has to lead to the next note of its voice and bar"
+}
+
 test "notes that can't be placed are refused" {
   expect problem_in(on_staff([" "])) == "1:1: there are no bars"
   expect problem_in(on_staff(["O", "", "O"])).starts_with("3:3: a voice can only have one note")

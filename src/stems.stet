@@ -1,4 +1,4 @@
-// Follows a stem away from its head.
+// Follows each stem away from its head, and counts its flags and beams.
 import ./staff { Cell, Staff }
 
 pub table Direction | rows: Int {
@@ -6,17 +6,23 @@ pub table Direction | rows: Int {
   down              | -1
 }
 
-pub data Stem { direction: Direction }
+// `flags` counts beams too, and `beamed_to` has the columns of the stems that they join on the
+// right.
+pub data Stem { direction: Direction, flags: Int, beamed_to: List<Int> }
+
+// A beam that joins no second stem may be this long. A longer one has probably missed its stem.
+const longest_stub = 2
 
 pub fn is_filled_head(symbol: u8) -> Bool { symbol is '@' | '*' }
 pub fn is_head(symbol: u8) -> Bool { is_filled_head(symbol) or symbol is 'O' | 'o' }
 
-fn read_stem(edit staff: Staff, head: Cell, direction: Direction) -> Stem? {
-  var cell = head.up(direction.rows)
-  if staff.at(cell) != '|' { return none }
+// Returns the cells of a head's stem, if it has one that way. A beam may be drawn over its far end.
+fn stem_cells(staff: Staff, head: Cell, direction: Direction) -> List<Cell> {
+  var cells = List<Cell>(), cell = head.up(direction.rows)
+  if staff.at(cell) != '|' { return cells }
 
-  while staff.at(cell) == '|' {
-    staff.mark_read(cell)
+  while staff.at(cell) is '|' | '=' {
+    cells.push(cell)
     cell = cell.up(direction.rows)
   }
 
@@ -24,15 +30,58 @@ fn read_stem(edit staff: Staff, head: Cell, direction: Direction) -> Stem? {
     fail staff.place(cell).problem("two heads can't share a stem")
   }
 
-  Stem { direction }
+  cells
 }
 
-// Returns a head's stems. One that has two is a note in each voice.
-pub fn read_stems(edit staff: Staff, head: Cell) -> List<Stem> {
-  var stems = List<Stem>()
-  for direction in Direction.all {
-    if read_stem(edit staff, head, direction) is some(stem) { stems.push(stem) }
+// Reads the beam that leaves a stem's cell to one side, and returns the column of the stem it
+// joins.
+fn follow_beam(edit staff: Staff, stems: Set<Cell>, from: Cell, side: Int) -> Int? {
+  var cell = from.right(side), length = 0
+  while staff.at(cell) == '=' and not stems.has(cell) {
+    staff.mark_read(cell)
+    cell = cell.right(side)
+    length += 1
   }
 
-  stems
+  if length > 0 and stems.has(cell) { return cell.column }
+  if length > longest_stub {
+    fail staff.place(cell.right(-side)).problem("this beam doesn't reach a stem")
+  }
+
+  none
+}
+
+fn read_stem(edit staff: Staff, stems: Set<Cell>, cells: [Cell], direction: Direction) -> Stem {
+  var stem = Stem { direction, flags: 0, beamed_to: [] }
+  for cell in cells {
+    staff.mark_read(cell)
+    has_flag = staff.at(cell.right(1)) is '\\' | '/'
+    if has_flag { staff.mark_read(cell.right(1)) }
+    if has_flag or [-1, 0, 1].any(side => staff.at(cell.right(side)) == '=') { stem.flags += 1 }
+
+    _ = follow_beam(edit staff, stems, cell, -1)
+    if follow_beam(edit staff, stems, cell, 1) is some(column) { stem.beamed_to.push(column) }
+  }
+
+  stem
+}
+
+// Returns the stems of each head. A head that has two is a note in each voice.
+pub fn read_stems(edit staff: Staff, heads: [Cell]) -> List<List<Stem>> {
+  var all_cells = Set<Cell>()
+  for head in heads {
+    for direction in Direction.all { all_cells.extend(stem_cells(staff, head, direction)) }
+  }
+
+  heads.map(head => {
+    var stems = List<Stem>()
+    for direction in Direction.all {
+      cells = stem_cells(staff, head, direction)
+      if not cells.is_empty() {
+        stems.push(read_stem(edit staff, all_cells, cells, direction))
+      }
+    }
+
+    stems
+  })
 }

@@ -4,7 +4,8 @@ import ./problem { Place }
 import ./rhythm { Value }
 import ./settings { Settings }
 
-pub data Note { pitch: Pitch }
+// A note that `is_beamed` is joined to the next note of its voice and bar, over any rests.
+pub data Note { pitch: Pitch, is_beamed: Bool = false }
 
 // A note, or a rest if it has none.
 pub data Event { value: Value, note: Note? }
