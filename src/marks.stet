@@ -4,7 +4,7 @@ import ./rhythm { Dots, Shape, Value }
 import ./staff { Cell, Staff, top_line }
 import ./stems { Stem, is_filled_head, is_head, read_stems }
 
-pub data Head { sign: Alteration?, stem: Stem? }
+pub data Head { sign: Alteration?, stem: Stem?, is_tied: Bool }
 
 // A note, or a rest if it has no head.
 pub data Mark { cell: Cell, value: Value, head: Head? }
@@ -61,6 +61,19 @@ fn read_sign(edit staff: Staff, head: Cell) -> Alteration? {
     else fail place.problem("an accidental is #, b, n, ##, x or bb")
 }
 
+// Reads a tie that begins in `start`. It may run on behind stems and bar lines.
+fn read_tie(edit staff: Staff, start: Cell) -> Bool {
+  if staff.at(start) != '~' { return false }
+
+  var cell = start
+  while staff.at(cell) is '~' | '|' {
+    if staff.at(cell) == '~' { staff.mark_read(cell) }
+    cell = cell.right(1)
+  }
+
+  true
+}
+
 fn shape_of(staff: Staff, head: Cell, stem: Stem?) -> Shape {
   place = staff.place(head)
   is_filled = is_filled_head(staff.at(head))
@@ -87,11 +100,12 @@ fn read_notes(edit staff: Staff, cell: Cell, stems: [Stem]) -> List<Mark> {
   sign = read_sign(edit staff, cell)
   var next = cell.right(1)
   dots = read_dots(edit staff, edit next)
+  is_tied = read_tie(edit staff, next)
 
   choices: List<Stem?> = if stems.is_empty() { [none] } else { stems.map(stem => some(stem)) }
   choices.map(stem => {
     value = Value { shape: shape_of(staff, cell, stem), dots }
-    Mark { cell, value, head: Head { sign, stem } }
+    Mark { cell, value, head: Head { sign, stem, is_tied } }
   })
 }
 
@@ -112,6 +126,7 @@ fn read_bar_lines(edit staff: Staff) -> List<Int> {
 table why_stray(symbol: u8) -> Str {
   '|'                      => "isn't part of a stem, or of a bar line from the top line to the bottom"
   '.'                      => "doesn't follow a head or a rest"
+  '~'                      => "isn't part of a tie that begins just after a head and its dots"
   '=' or '/' or '\\'       => "isn't attached to a stem"
   '#' or 'b' or 'n' or 'x' => "isn't just left of a head"
   else                     => "means nothing here"

@@ -1,7 +1,8 @@
 // Turns a text into a tune: groups the marks into bars, and works out each note's pitch.
 import ./accidentals { pitches_in_bar }
 import ./marks { Mark, read_marks }
-import ./problem { Place }
+import ./pitch { Pitch }
+import ./problem { Place, Problem }
 import ./settings { Settings, read_settings }
 import ./staff { Cell, Staff, find_staves, top_line }
 import ./tune { Bar, Event, Note, Tune }
@@ -51,8 +52,30 @@ fn is_beamed(staff: Staff, mark: Mark, following: [Mark]) -> Bool {
   fail staff.place(mark.cell).problem("a beam has to lead to the next note of its voice and bar")
 }
 
-fn read_bar(staff: Staff, written: WrittenBar, settings: Settings) -> Bar {
+// A tie that is waiting for its second note.
+data Tie { place: Place, pitch: Pitch }
+
+fn Tie.unfinished(self) -> Problem {
+  @place.problem("the next thing in this note's voice has to be a note on its row, to tie it to")
+}
+
+// Returns the pitch of the tie's second note, given what it would be with no tie. A tie takes an
+// accidental over a bar line for that note alone.
+fn Tie.finish(self, mark: Mark, untied: Pitch?) -> Pitch {
+  claim if succeeds { result == @pitch }
+
+  if untied?.step != @pitch.step { fail @unfinished() }
+  if mark.head?.sign is some(sign) and sign != @pitch.alteration {
+    fail @place.problem("this note is tied to one whose accidental gives it another pitch")
+  }
+
+  @pitch
+}
+
+fn read_bar(staff: Staff, written: WrittenBar, settings: Settings, edit tie: Tie?) -> Bar {
   pitches = pitches_in_bar(written.marks, settings.clef, settings.key)
+  if written.marks.is_empty() and tie is some(open) { fail open.unfinished() }
+
   var events = List<Event>()
   for index, mark in written.marks {
     place = staff.place(mark.cell)
@@ -60,10 +83,18 @@ fn read_bar(staff: Staff, written: WrittenBar, settings: Settings) -> Bar {
       fail place.problem("a voice can only have one note or rest in a column")
     }
 
+    sounded: Pitch? = if tie.take() is some(open) {
+      open.finish(mark, pitches[index])
+    } else {
+      pitches[index]
+    }
+
     var note: Note? = none
-    if pitches[index] is some(pitch) {
+    if sounded is some(pitch) and mark.head is some(head) {
       if not pitch.is_in_range() { fail place.problem("{pitch.name()} is outside MIDI's range") }
-      note = Note { pitch, is_beamed: is_beamed(staff, mark, written.marks[index + 1..]) }
+      if head.is_tied { tie = Tie { place, pitch } }
+      following = written.marks[index + 1..]
+      note = Note { pitch, is_tied: head.is_tied, is_beamed: is_beamed(staff, mark, following) }
     }
 
     events.push(Event { value: mark.value, note })
@@ -75,11 +106,14 @@ fn read_bar(staff: Staff, written: WrittenBar, settings: Settings) -> Bar {
 pub fn read_tune(text: Str) -> Tune {
   lines = text.lines()
   (settings, first_row) = read_settings(lines)
-  var bars = List<Bar>()
+  var bars = List<Bar>(), tie: Tie? = none
   for staff in find_staves(lines, first_row) {
-    for written in split_into_bars(staff) { bars.push(read_bar(staff, written, settings)) }
+    for written in split_into_bars(staff) {
+      bars.push(read_bar(staff, written, settings, edit tie))
+    }
   }
 
+  if tie is some(open) { fail open.unfinished() }
   if bars.is_empty() {
     fail Place { line: first_row + 1, column: 1 }.problem("there are no bars")
   }

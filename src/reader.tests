@@ -50,6 +50,19 @@ test "a beam joins neighboring notes, over any rests" {
     == "3:3: a beam has to lead to the next note of its voice and bar"
 }
 
+test "a tie takes an accidental into the next bar for one note only" {
+  expect pitches_in(on_staff(["#O~~!~~O~ ! O O"])) == "F#5 | F#5 | F#5 F5"
+  expect pitches_in(on_staff(["#O~ ! #O O"])) == "F#5 | F#5 F#5"
+  expect pitches_in("key: G\n{on_staff(["nO~ !"])}\n{on_staff(["O O"])}") == "F5 | F5 F#5"
+}
+
+test "a tie has to end on the same pitch" {
+  rows: List<Str> = each(["O~"], ["O~ r1 O"], ["O~   ", "   O"], ["O~ !  ! O"])
+  expect problem_in(on_staff(rows)).starts_with("1:3: the next thing in this note's voice")
+  expect problem_in(on_staff(["O~ #O"])).starts_with("1:3: this note is tied to one whose")
+  expect problem_in(on_staff(["O ~O"])).starts_with("1:5: this '~' isn't part of a tie")
+}
+
 test "notes that can't be placed are refused" {
   expect problem_in(on_staff([" "])) == "1:1: there are no bars"
   expect problem_in(on_staff(["O", "", "O"])).starts_with("3:3: a voice can only have one note")

@@ -4,8 +4,9 @@ import ./problem { Place }
 import ./rhythm { Value }
 import ./settings { Settings }
 
+// A note that `is_tied` is followed in its voice by one of the same pitch.
 // A note that `is_beamed` is joined to the next note of its voice and bar, over any rests.
-pub data Note { pitch: Pitch, is_beamed: Bool = false }
+pub data Note { pitch: Pitch, is_tied: Bool = false, is_beamed: Bool = false }
 
 // A note, or a rest if it has none.
 pub data Event { value: Value, note: Note? }
