@@ -1,13 +1,14 @@
 // Reads the notes, rests and bar lines that are drawn on one staff, without working out any pitch.
 import ./pitch { Alteration }
 import ./rhythm { Dots, Shape, Value }
-import ./staff { Cell, Staff, top_line }
-import ./stems { Stem, is_filled_head, is_head, read_stems }
+import ./staff { Cell, Staff, middle_line, top_line }
+import ./stems { Direction, Stem, is_filled_head, is_head, read_stems }
 
 pub data Head { sign: Alteration?, stem: Stem?, is_tied: Bool }
 
-// A note, or a rest if it has no head.
-pub data Mark { cell: Cell, value: Value, head: Head? }
+// A note, or a rest if it has no head. `direction` is the way that a note's stem or a whole note's
+// colon points, or the side of the middle line that a rest is on.
+pub data Mark { cell: Cell, value: Value, direction: Direction?, head: Head? }
 
 // Both lists run from left to right, and a bar line is its column.
 pub data Marks { marks: List<Mark>, bar_lines: List<Int> }
@@ -36,7 +37,9 @@ fn read_rest(edit staff: Staff, cell: Cell) -> Mark {
   digits = read_run(edit staff, edit next, symbol => symbol.is_digit())
   shape = Shape.with_denominator(digits)
     else fail staff.place(cell).problem("a rest is r1, r2, r4, r8, r16, r32 or r64")
-  Mark { cell, value: Value { shape, dots: read_dots(edit staff, edit next) }, head: none }
+  value = Value { shape, dots: read_dots(edit staff, edit next) }
+  direction = Direction.all.first_where(side => side.rows == (cell.position - middle_line).sign())
+  Mark { cell, value, direction, head: none }
 }
 
 table sign_spelled(text: Str) -> Alteration? {
@@ -94,7 +97,22 @@ fn shape_of(staff: Staff, head: Cell, stem: Stem?) -> Shape {
     else fail place.problem("a stem can't have more than four flags or beams")
 }
 
-// Returns a note for each of the head's stems, or one if it has none.
+// A whole note has no stem to show its voice, so a colon stands where the stem would begin.
+fn read_colons(edit staff: Staff, head: Cell) -> List<Direction> {
+  directions = Direction.all.filter(direction => staff.at(head.up(direction.rows)) == ':')
+  for direction in directions {
+    colon = head.up(direction.rows)
+    if staff.is_read(colon) {
+      fail staff.place(colon).problem("two heads can't share a colon")
+    }
+
+    staff.mark_read(colon)
+  }
+
+  directions
+}
+
+// Returns a note for each of the head's stems or colons, or one if it has neither.
 fn read_notes(edit staff: Staff, cell: Cell, stems: [Stem]) -> List<Mark> {
   staff.mark_read(cell)
   sign = read_sign(edit staff, cell)
@@ -102,10 +120,12 @@ fn read_notes(edit staff: Staff, cell: Cell, stems: [Stem]) -> List<Mark> {
   dots = read_dots(edit staff, edit next)
   is_tied = read_tie(edit staff, next)
 
-  choices: List<Stem?> = if stems.is_empty() { [none] } else { stems.map(stem => some(stem)) }
-  choices.map(stem => {
+  var choices = stems.map(stem => (some(stem.direction), some(stem)))
+  for direction in read_colons(edit staff, cell) { choices.push((direction, none)) }
+  if choices.is_empty() { choices.push((none, none)) }
+  choices.map(((direction, stem)) => {
     value = Value { shape: shape_of(staff, cell, stem), dots }
-    Mark { cell, value, head: Head { sign, stem, is_tied } }
+    Mark { cell, value, direction, head: Head { sign, stem, is_tied } }
   })
 }
 
@@ -127,6 +147,7 @@ table why_stray(symbol: u8) -> Str {
   '|'                      => "isn't part of a stem, or of a bar line from the top line to the bottom"
   '.'                      => "doesn't follow a head or a rest"
   '~'                      => "isn't part of a tie that begins just after a head and its dots"
+  ':'                      => "isn't just above or below a whole note"
   '=' or '/' or '\\'       => "isn't attached to a stem"
   '#' or 'b' or 'n' or 'x' => "isn't just left of a head"
   else                     => "means nothing here"

@@ -1,9 +1,9 @@
-// Turns a text into a tune: groups the marks into bars, and works out each note's pitch.
+// Turns a text into a tune: groups the marks into bars and voices, and works out each note's pitch.
 import ./accidentals { pitches_in_bar }
 import ./marks { Mark, read_marks }
 import ./pitch { Pitch }
 import ./problem { Place, Problem }
-import ./settings { Settings, read_settings }
+import ./settings { Settings, Voices, read_settings }
 import ./staff { Cell, Staff, find_staves, top_line }
 import ./tune { Bar, Event, Note, Tune }
 
@@ -72,48 +72,72 @@ fn Tie.finish(self, mark: Mark, untied: Pitch?) -> Pitch {
   @pitch
 }
 
-fn read_bar(staff: Staff, written: WrittenBar, settings: Settings, edit tie: Tie?) -> Bar {
-  pitches = pitches_in_bar(written.marks, settings.clef, settings.key)
-  if written.marks.is_empty() and tie is some(open) { fail open.unfinished() }
+// `pitches` has what each of the voice's marks would sound with no ties.
+fn read_voice(staff: Staff, marks: [Mark], pitches: [Pitch?], edit tie: Tie?) -> List<Event> {
+  if marks.is_empty() and tie is some(open) { fail open.unfinished() }
 
   var events = List<Event>()
-  for index, mark in written.marks {
+  for index, mark in marks {
     place = staff.place(mark.cell)
-    if index > 0 and written.marks[index - 1].cell.column == mark.cell.column {
-      fail place.problem("a voice can only have one note or rest in a column")
+    if index > 0 and marks[index - 1].cell.column == mark.cell.column {
+      fail place.problem("a voice can only have one note or rest in a column (see \"voices: 2\")")
     }
 
-    sounded: Pitch? = if tie.take() is some(open) {
-      open.finish(mark, pitches[index])
-    } else {
-      pitches[index]
-    }
-
-    var note: Note? = none
+    var sounded = pitches[index], note: Note? = none
+    if tie.take() is some(open) { sounded = open.finish(mark, sounded) }
     if sounded is some(pitch) and mark.head is some(head) {
       if not pitch.is_in_range() { fail place.problem("{pitch.name()} is outside MIDI's range") }
       if head.is_tied { tie = Tie { place, pitch } }
-      following = written.marks[index + 1..]
+      following = marks[index + 1..]
       note = Note { pitch, is_tied: head.is_tied, is_beamed: is_beamed(staff, mark, following) }
     }
 
     events.push(Event { value: mark.value, note })
   }
 
-  Bar { place: written.place, voices: [events] }
+  events
+}
+
+// Of two voices, both have a rest that's on the middle line.
+fn is_in_voice(staff: Staff, mark: Mark, voice: Int, voices: Voices) -> Bool {
+  if voices == 1 { return true }
+  if mark.direction is some(direction) { return direction.voice == voice }
+  if mark.head is none { return true }
+  fail staff.place(mark.cell).problem("put a ':' above this whole note for voice 1, or below for 2")
+}
+
+// `ties` has each voice's open tie.
+fn read_bar(staff: Staff, written: WrittenBar, settings: Settings, edit ties: [Tie?]) -> Bar {
+  pitches = pitches_in_bar(written.marks, settings.clef, settings.key)
+  var voices = List<List<Event>>()
+  for voice, edit tie in ties {
+    var own_marks = List<Mark>(), own_pitches = List<Pitch?>()
+    for index, mark in written.marks {
+      if not is_in_voice(staff, mark, voice, settings.voices) { continue }
+      own_marks.push(mark)
+      own_pitches.push(pitches[index])
+    }
+
+    voices.push(read_voice(staff, own_marks, own_pitches, edit tie))
+  }
+
+  Bar { place: written.place, voices }
 }
 
 pub fn read_tune(text: Str) -> Tune {
   lines = text.lines()
   (settings, first_row) = read_settings(lines)
-  var bars = List<Bar>(), tie: Tie? = none
+  var bars = List<Bar>(), ties: List<Tie?> = List.filled(settings.voices, none)
   for staff in find_staves(lines, first_row) {
     for written in split_into_bars(staff) {
-      bars.push(read_bar(staff, written, settings, edit tie))
+      bars.push(read_bar(staff, written, settings, edit ties))
     }
   }
 
-  if tie is some(open) { fail open.unfinished() }
+  for tie in ties {
+    if tie is some(open) { fail open.unfinished() }
+  }
+
   if bars.is_empty() {
     fail Place { line: first_row + 1, column: 1 }.problem("there are no bars")
   }

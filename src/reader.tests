@@ -63,6 +63,33 @@ test "a tie has to end on the same pitch" {
   expect problem_in(on_staff(["O ~O"])).starts_with("1:5: this '~' isn't part of a tie")
 }
 
+fn two_voices_in(rows: [Str]) -> (Text, Text) {
+  text = "voices: 2\n{on_staff(rows)}"
+  (pitches_in(text, voice: 0), pitches_in(text, voice: 1))
+}
+
+test "stems separate two voices, even if they cross or share a head" {
+  expect two_voices_in(["|  |     |", "@  |  @  |", "@  |  |  @", "|  @  |  |"])
+    == ("E5 C5 D5", "D5 E5 D5")
+}
+
+test "a colon gives a whole note its voice, and its row gives a rest one" {
+  expect two_voices_in([":  r2        ", "O", "O", ":", "      r4", "         r1"])
+    == ("E5 r r", "D5 r r")
+  expect problem_in("voices: 2\n{on_staff(["O"])}").starts_with("2:3: put a ':' above this")
+  expect problem_in(on_staff(["O", ":", "O"])) == "2:3: two heads can't share a colon"
+}
+
+test "an accidental reaches the other voice, but not a note that's tied" {
+  expect two_voices_in([" |      ", "#@  @", "    |"]) == ("E#5", "E#5")
+  expect two_voices_in(["|      |  |", "@~ #@  @  @", "    |"]) == ("E5 E5 E#5", "E#5")
+}
+
+test "a beam can't join the two voices" {
+  expect problem_in("voices: 2\n{on_staff(["    @", "    |", "|===|", "|", "@"])}")
+    == "6:3: a beam has to lead to the next note of its voice and bar"
+}
+
 test "notes that can't be placed are refused" {
   expect problem_in(on_staff([" "])) == "1:1: there are no bars"
   expect problem_in(on_staff(["O", "", "O"])).starts_with("3:3: a voice can only have one note")

@@ -3,12 +3,15 @@ import ./pitch { Clef, Key }
 import ./problem { Place }
 import ./rhythm { Count, Meter, parse_count }
 
+pub type Voices = Int where 1 <= it <= 2
+
 pub data Settings {
   title: Text? = none,
   clef: Clef = :treble,
   key: Key = Key { fifths: 0, mode: :major },
   time: Meter = Meter { beats: 4, unit: :quarter },
   tempo: Count = 120,
+  voices: Voices = 1,
 }
 
 table Field | expected: Str {
@@ -17,6 +20,7 @@ table Field | expected: Str {
   key       | "a key of up to seven sharps or flats, such as Bb or F# minor"
   time      | "a time signature, such as 3/4 or 6/8"
   tempo     | "a whole number of quarter notes a minute, such as 120"
+  voices    | "1 or 2"
 }
 
 pub fn is_comment(line: Str) -> Bool { line.trim_start().starts_with("%") }
@@ -36,6 +40,7 @@ fn Settings.with_field(self, field: Field, value: Str) -> Settings? {
     :key => Settings { ..self, key: try Key.from_name(value) }
     :time => Settings { ..self, time: try Meter.from_name(value) }
     :tempo => Settings { ..self, tempo: try parse_count(value) }
+    :voices => Settings { ..self, voices: try Voices.of(try parse_count(value)) }
   }
 }
 

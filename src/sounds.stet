@@ -9,14 +9,14 @@ pub data Sound { voice: Int, bar: Int, start: Int, length: Int, pitch: Pitch }
 // What one written note would sound by itself.
 data TimedNote { sound: Sound, is_tied: Bool }
 
-fn timed_notes(tune: Tune) -> List<TimedNote> {
+fn timed_notes(tune: Tune, voice: Int) -> List<TimedNote> {
   var notes = List<TimedNote>(), bar_start = 0
   for index, bar in tune.bars {
     var start = bar_start
-    for event in bar.voices[0] {
+    for event in bar.voices[voice] {
       length = event.value.ticks()
       if event.note is some(note) {
-        sound = Sound { voice: 1, bar: index + 1, start, length, pitch: note.pitch }
+        sound = Sound { voice: voice + 1, bar: index + 1, start, length, pitch: note.pitch }
         notes.push(TimedNote { sound, is_tied: note.is_tied })
       }
 
@@ -82,8 +82,13 @@ fn join_ties(notes: [TimedNote]) -> List<Sound> {
   sounds
 }
 
-// Returns the sounds in the order that they start.
-pub fn sounds_of(tune: Tune) -> List<Sound> { join_ties(timed_notes(tune)) }
+// Returns the sounds in the order that they start, with the first voice first.
+pub fn sounds_of(tune: Tune) -> List<Sound> {
+  var sounds = List<Sound>()
+  for voice in 0..tune.settings.voices { sounds.append(join_ties(timed_notes(tune, voice))) }
+  sounds.sort_by_int(sound => sound.start)
+  sounds
+}
 
 // Returns tab-separated rows under a heading.
 pub fn note_list(tune: Tune) -> Text {

@@ -17,3 +17,15 @@ test "tied notes are one sound, and repeated notes aren't" {
   ])
   expect sounds_in(staff) == ["F5 0 31/32", "F5 31/32 1/4", "F5 43/32 1"]
 }
+
+test "each voice keeps its own time and ties, and both start each bar together" {
+  staff = on_staff([
+    `|     |   !  |    !      `,
+    `O     O~~~ ~~O`,
+    `@  @~ @          `,
+    `|  |  |      O       O`,
+    `             |       |`,
+  ])
+  expect sounds_in("voices: 2\n{staff}")
+    == ["E5 0 1/2", "D5 0 1/4", "D5 1/4 1/2", "E5 1/2 1", "C5 1 1/2", "C5 3/2 1/2"]
+}

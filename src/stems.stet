@@ -1,9 +1,10 @@
 // Follows each stem away from its head, and counts its flags and beams.
 import ./staff { Cell, Staff }
 
-pub table Direction | rows: Int {
-  up                | 1
-  down              | -1
+// `voice` is the index of the voice whose stems go this way, in a tune that has two.
+pub table Direction | rows: Int | voice: Int {
+  up                | 1         | 0
+  down              | -1        | 1
 }
 
 // `flags` counts beams too, and `beamed_to` has the columns of the stems that they join on the

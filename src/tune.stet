@@ -18,7 +18,7 @@ pub data Tune { settings: Settings, bars: List<Bar> }
 
 pub fn total_ticks(events: [Event]) -> Int { events.sum(event => event.value.ticks()) }
 
-// A bar lasts as long as it's written, even if that's wrong.
+// A bar lasts as long as it's written, even if that's wrong, and its voices all start together.
 pub fn Bar.ticks(self) -> Int {
   @voices.map(events => total_ticks(events)).max() else panic("a tune has at least one voice")
 }
