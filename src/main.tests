@@ -44,6 +44,17 @@ test "notes lists a file or standard input" with scenarios {
   })
 }
 
+test "a bar of the wrong length is flagged, and lasts as long as it's written" with scenarios {
+  input = on_staff(["r2 ! O"])
+  stderr = "<stdin>:1:1: bar 1 lasts 1/2, but should last 1\n"
+  stdout = list_of(["1 2 1/2 1 F5 77 1.000 3.000"])
+  with_tool(() => {
+    expect run_command("check waltz") == CommandResult {}
+    expect run_command("check", input: input) == CommandResult { exit_code: 1, stderr }
+    expect run_command("notes", input: input) == CommandResult { exit_code: 1, stdout, stderr }
+  })
+}
+
 test "input that can't be read ends with 2 and no output" with scenarios {
   with_tool(() => {
     expect run_command("notes bad")

@@ -1,6 +1,6 @@
 // The lines above the first staff, such as "clef: bass".
 import ./pitch { Clef, Key }
-import ./problem { Place }
+import ./problem { Place, Problem }
 import ./rhythm { Count, Meter, parse_count }
 
 pub type Voices = Int where 1 <= it <= 2
@@ -10,6 +10,7 @@ pub data Settings {
   clef: Clef = :treble,
   key: Key = Key { fifths: 0, mode: :major },
   time: Meter = Meter { beats: 4, unit: :quarter },
+  pickup: Meter? = none,
   tempo: Count = 120,
   voices: Voices = 1,
 }
@@ -19,6 +20,7 @@ table Field | expected: Str {
   clef      | "treble, alto, tenor or bass"
   key       | "a key of up to seven sharps or flats, such as Bb or F# minor"
   time      | "a time signature, such as 3/4 or 6/8"
+  pickup    | "a length that's shorter than a bar, such as 1/4"
   tempo     | "a whole number of quarter notes a minute, such as 120"
   voices    | "1 or 2"
 }
@@ -39,28 +41,36 @@ fn Settings.with_field(self, field: Field, value: Str) -> Settings? {
     :clef => Settings { ..self, clef: try Clef.from_name(value) }
     :key => Settings { ..self, key: try Key.from_name(value) }
     :time => Settings { ..self, time: try Meter.from_name(value) }
+    :pickup => Settings { ..self, pickup: try Meter.from_name(value) }
     :tempo => Settings { ..self, tempo: try parse_count(value) }
     :voices => Settings { ..self, voices: try Voices.of(try parse_count(value)) }
   }
 }
 
+fn Field.misfit(self, place: Place) -> Problem { place.problem("{@name} has to be {@expected}") }
+
 // Returns the settings, and the index of the first line of music.
 pub fn read_settings(lines: [Str]) -> (Settings, Int) {
-  var settings = Settings {}, seen = List<Field>()
-  for index, line in lines {
-    if line.is_blank() or is_comment(line) { continue }
-    if not is_setting(line) { return (settings, index) }
+  first_row = lines.find_where(
+    line => not (line.is_blank() or is_comment(line) or is_setting(line))
+  ) else lines.size
 
+  var settings = Settings {}, seen = Map<Field, Place>()
+  for index, line in lines[..first_row] {
+    if not is_setting(line) { continue }
     place = Place { line: index + 1, column: 1 }
     (name, some(value)) = line.cut(':') else panic("a setting has a colon")
     field = Field.from_name(name)
       else fail place.problem("a setting is one of {Field.all.map(known => known.name).join(", ")}")
 
     if seen.has(field) { fail place.problem("{name} is set twice") }
-    seen.push(field)
-    settings = settings.with_field(field, value.trim())
-      else fail place.problem("{name} has to be {field.expected}")
+    seen[field] = place
+    settings = settings.with_field(field, value.trim()) else fail field.misfit(place)
   }
 
-  (settings, lines.size)
+  if settings.pickup is some(pickup) and pickup.ticks() >= settings.time.ticks() {
+    fail Field.pickup.misfit(seen[:pickup])
+  }
+
+  (settings, first_row)
 }

@@ -1,0 +1,69 @@
+// Finds the bars whose notes and rests don't add up to the time signature.
+import ./problem { Problem }
+import ./rhythm { fraction }
+import ./settings { Settings }
+import ./tune { Bar, Tune, total_ticks }
+
+// Both are indexes.
+pub data WrongBar { bar: Int, voice: Int }
+
+// A pickup shortens the first bar, and the last bar may then leave that much out.
+fn allowed_ticks(settings: Settings, bar: Int, bar_count: Int) -> List<Int> {
+  full = settings.time.ticks()
+  pickup = settings.pickup?.ticks() else return [full]
+  if bar == 0 { return [pickup] }
+  if bar == bar_count - 1 { [full, full - pickup] } else { [full] }
+}
+
+// As in printed music, one voice may be left out of a bar that the other has.
+fn is_left_out(bar: Bar, voice: Int) -> Bool {
+  bar.voices[voice].is_empty() and bar.voices.any(events => not events.is_empty())
+}
+
+spec fn is_wrong(tune: Tune, bar: Int, voice: Int) -> Bool {
+  written = tune.bars.get(bar) else return false
+  events = written.voices.get(voice) else return false
+  if events.size == 0 and (any other in written.voices { other.size > 0 }) { return false }
+
+  length = events.sum(event => event.value.ticks())
+  full = tune.settings.time.ticks()
+  match tune.settings.pickup {
+    some(pickup) if bar == 0 => length != pickup.ticks()
+    some(pickup) if bar == tune.bars.size - 1 => length != full and length + pickup.ticks() != full
+    else => length != full
+  }
+}
+
+pub fn wrong_bars(tune: Tune) -> List<WrongBar> {
+  // Every voice of every bar is flagged if its length is wrong, and only then.
+  claim every which: WrongBar { result.has(which) == is_wrong(tune, which.bar, which.voice) }
+
+  var wrong = List<WrongBar>()
+  for index, bar in tune.bars {
+    invariant every which: WrongBar {
+      wrong.has(which) == (which.bar < index and is_wrong(tune, which.bar, which.voice))
+    }
+
+    allowed = allowed_ticks(tune.settings, index, tune.bars.size)
+    for voice, events in bar.voices {
+      invariant every which: WrongBar {
+        wrong.has(which)
+          == ((which.bar < index or (which.bar == index and which.voice < voice))
+            and is_wrong(tune, which.bar, which.voice))
+      }
+
+      if allowed.has(total_ticks(events)) or is_left_out(bar, voice) { continue }
+      wrong.push(WrongBar { bar: index, voice })
+    }
+  }
+
+  wrong
+}
+
+pub fn WrongBar.problem(self, tune: Tune) -> Problem {
+  bar = tune.bars[@bar]
+  whose = if bar.voices.size > 1 { ", voice {@voice + 1}" } else { "" }
+  length = fraction(total_ticks(bar.voices[@voice]))
+  allowed = allowed_ticks(tune.settings, @bar, tune.bars.size).map(fraction).join(" or ")
+  bar.place.problem("bar {@bar + 1}{whose} lasts {length}, but should last {allowed}")
+}

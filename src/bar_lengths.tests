@@ -1,0 +1,32 @@
+import ./pictures { on_staff }
+import ./reader { read_tune }
+
+fn flagged(settings: Str, rows: [Str]) -> List<Text> {
+  tune = read_tune("{settings}\n{on_staff(rows)}")
+  wrong_bars(tune).map(wrong => wrong.problem(tune).describe())
+}
+
+test "short, long and empty bars are flagged" {
+  expect flagged("time: 6/8", ["r2. ! r2 ! O !  ! r4. r4 r8"]) == [
+    "2:7: bar 2 lasts 1/2, but should last 3/4",
+    "2:12: bar 3 lasts 1, but should last 3/4",
+    "2:16: bar 4 lasts 0, but should last 3/4",
+  ]
+}
+
+test "only a declared pickup shortens the first bar and the last" {
+  expect flagged("", ["r4 ! O ! r2."]).size == 2
+  expect flagged("pickup: 1/4", [each("r4 ! O ! r2.", "r4 ! O ! O", "r4")]).is_empty()
+  expect flagged("pickup: 1/4", ["O ! r2. ! r2"]) == [
+    "2:1: bar 1 lasts 1, but should last 1/4",
+    "2:5: bar 2 lasts 3/4, but should last 1",
+    "2:11: bar 3 lasts 1/2, but should last 1 or 3/4",
+  ]
+}
+
+test "each voice is measured by itself, unless it's left out" {
+  expect flagged("voices: 2", ["r1 ! r1 !    ! r2", "", "", "", "", "r1   r2   r1   r1"]) == [
+    "2:6: bar 2, voice 2 lasts 1/2, but should last 1",
+    "2:16: bar 4, voice 1 lasts 1/2, but should last 1",
+  ]
+}
