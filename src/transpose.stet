@@ -1,0 +1,106 @@
+// Moves a tune to another key.
+import ./pitch { Key, Pitch }
+import ./settings { Settings }
+import ./tune { Bar, Event, Note, Tune }
+
+// Any more would take every note out of MIDI's range.
+pub type Semitones = Int where -127 <= it <= 127
+
+// A fifth is seven semitones, and octaves make no difference to a key.
+fn leads_to(from: Key, semitones: Semitones, to: Key) -> Bool {
+  from.mode == to.mode and (7 * (to.fifths - from.fifths) - semitones) % 12 == 0
+}
+
+// Keeps the key for whole octaves. Otherwise it has at most five flats or six sharps.
+pub fn key_after(from: Key, semitones: Semitones) -> Key {
+  claim leads_to(from, semitones, result)
+
+  if semitones % 12 == 0 { return from }
+  Key { ..from, fifths: (from.fifths + 7 * semitones + 5).floor_mod(12) - 5 }
+}
+
+// Takes the shorter way, or goes up if both are six semitones.
+pub fn semitones_between(from: Key, to: Key) -> Semitones {
+  claim -5 <= result <= 6
+  claim if from.mode == to.mode { leads_to(from, result, to) }
+
+  (7 * (to.fifths - from.fifths) + 5).floor_mod(12) - 5
+}
+
+// `steps` is the number of rows that notes move by, so that they keep their degrees of the scale.
+data Interval { steps: Int, semitones: Semitones }
+
+fn Interval.between(from: Key, semitones: Semitones, to: Key) -> Interval {
+  fifths = to.fifths - from.fifths
+  octaves = (semitones - 7 * fifths) / 12
+  Interval { steps: 4 * fifths + 7 * octaves, semitones }
+}
+
+// A note that would need a triple sharp or flat takes a neighboring letter.
+fn move_pitch(pitch: Pitch, interval: Interval) -> Pitch {
+  claim result.midi() == pitch.midi() + interval.semitones
+
+  var step = pitch.step + interval.steps
+  loop {
+    alteration = pitch.midi() + interval.semitones - Pitch { step, alteration: 0 }.midi()
+    if -2 <= alteration <= 2 { return Pitch { step, alteration } }
+    step += alteration.sign()
+  }
+}
+
+spec fn is_moved_event(before: Event, after: Event, semitones: Int) -> Bool {
+  if before.value != after.value { return false }
+  was = before.note else return after.note is none
+  after.note is some(now)
+    and now.pitch.midi() == was.pitch.midi() + semitones
+    and now.is_tied == was.is_tied
+    and now.is_beamed == was.is_beamed
+}
+
+spec fn is_moved_voice(before: [Event], after: [Event], semitones: Int) -> Bool {
+  before.size == after.size
+    and every index in 0..before.size { is_moved_event(before[index], after[index], semitones) }
+}
+
+spec fn is_moved_bar(before: Bar, after: Bar, semitones: Int) -> Bool {
+  before.voices.size == after.voices.size and every voice in 0..before.voices.size {
+    is_moved_voice(before.voices[voice], after.voices[voice], semitones)
+  }
+}
+
+fn move_event(event: Event, interval: Interval) -> Event {
+  claim is_moved_event(event, result, interval.semitones)
+
+  note = event.note else return event
+  Event { ..event, note: Note { ..note, pitch: move_pitch(note.pitch, interval) } }
+}
+
+fn move_voice(events: [Event], interval: Interval) -> List<Event> {
+  claim is_moved_voice(events, result, interval.semitones)
+
+  events.map(event => move_event(event, interval))
+}
+
+fn move_bar(bar: Bar, interval: Interval) -> Bar {
+  claim is_moved_bar(bar, result, interval.semitones)
+
+  Bar { place: bar.place, voices: bar.voices.map(events => move_voice(events, interval)) }
+}
+
+pub fn transposed(tune: Tune, semitones: Semitones, key: Key) -> Tune {
+  require leads_to(tune.settings.key, semitones, key)
+
+  // Every pitch moves by `semitones`. Bars, voices, lengths, rests, ties and beams stay the same.
+  claim result.bars.size == tune.bars.size
+  claim every index in 0..tune.bars.size {
+    is_moved_bar(tune.bars[index], result.bars[index], semitones)
+  }
+
+  claim result.settings == Settings { ..tune.settings, key }
+
+  interval = Interval.between(tune.settings.key, semitones, key)
+  Tune {
+    settings: Settings { ..tune.settings, key },
+    bars: tune.bars.map(bar => move_bar(bar, interval)),
+  }
+}

@@ -1,0 +1,49 @@
+import ./pictures { on_staff }
+import ./reader { read_tune }
+
+fn key_named(name: Str) -> Key { Key.from_name(name) else panic("there's no key {name}") }
+
+// Returns the pitches of a bar in C major, after it has been moved.
+fn moved(row: Str, semitones: Semitones, key: Str) -> Text {
+  transposed(read_tune(on_staff([row])), semitones, key_named(key)).bars[0].voices[0]
+    .map(event => event.note?.pitch.name() else "r")
+    .join(" ")
+}
+
+test "the new key is the simpler of two that sound the same" {
+  expect key_after(key_named("C"), 1).name() == "Db major"
+  expect key_after(key_named("C"), -1).name() == "B major"
+  expect key_after(key_named("C"), 6).name() == "F# major"
+  expect key_after(key_named("Em"), -14).name() == "D minor"
+  expect key_after(key_named("C#"), 12).name() == "C# major"
+}
+
+test "the way to a key is the shorter one" {
+  expect semitones_between(key_named("C"), key_named("G")) == -5
+  expect semitones_between(key_named("C"), key_named("F")) == 5
+  expect semitones_between(key_named("C"), key_named("Gb")) == 6
+  expect semitones_between(key_named("C#"), key_named("Db")) == 0
+}
+
+test "notes are spelled for the new key" {
+  expect moved("O #O r1 bO", 1, "Db") == "Gb5 G5 r Gbb5"
+  expect moved("O #O r1 bO", 1, "C#") == "F#5 F##5 r F5"
+  expect moved("O #O", -14, "Bb") == "Eb4 E4"
+}
+
+test "a note that would need a triple accidental takes another letter" {
+  expect moved("xO", 1, "C#") == "G#5"
+  expect moved("bbO", 1, "Db") == "Fb5"
+}
+
+test "a note of the old key is a note of the new one, on the same degree" (
+  from: Key,
+  semitones: Semitones,
+  step: i8,
+) {
+  to = key_after(from, semitones)
+  interval = Interval.between(from, semitones, to)
+  pitch = move_pitch(Pitch { step, alteration: from.alteration_at(step) }, interval)
+  expect pitch.alteration == to.alteration_at(pitch.step)
+  expect (pitch.step - 4 * to.fifths - (step - 4 * from.fifths)) % 7 == 0
+}
