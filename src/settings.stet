@@ -74,3 +74,13 @@ pub fn read_settings(lines: [Str]) -> (Settings, Int) {
 
   (settings, first_row)
 }
+
+pub fn Settings.text(self) -> Text {
+  var text = ""
+  if @title is some(title) { text.add("title: {title}\n") }
+  text.add("clef: {@clef.name}\nkey: {@key.name()}\ntime: {@time.name()}\n")
+  if @pickup is some(pickup) { text.add("pickup: {pickup.name()}\n") }
+  text.add("tempo: {@tempo}\n")
+  if @voices > 1 { text.add("voices: {@voices}\n") }
+  text
+}

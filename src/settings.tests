@@ -32,3 +32,8 @@ test "a bad setting is refused" {
   expect problem_in("tempo: 0").starts_with("1:1: tempo has to be a whole number")
   expect problem_in("\nspeed: 3").starts_with("2:1: a setting is one of title, clef, key")
 }
+
+test "settings are written as they're read" {
+  text = "title: A\nclef: alto\nkey: F# minor\ntime: 6/8\npickup: 1/8\ntempo: 80\nvoices: 2\n"
+  expect read_settings(text.lines()).0.text() == text
+}

@@ -7,6 +7,11 @@ pub table Direction | rows: Int | voice: Int {
   down              | -1        | 1
 }
 
+pub fn Direction.of_voice(voice: Int) -> Direction {
+  Direction.all.first_where(direction => direction.voice == voice)
+    else panic("there are two voices")
+}
+
 // `flags` counts beams too, and `beamed_to` has the columns of the stems that they join on the
 // right.
 pub data Stem { direction: Direction, flags: Int, beamed_to: List<Int> }

@@ -1,0 +1,34 @@
+import ./reader { read_tune }
+import ./samples { Sample }
+
+fn expect_redrawn(text: Str) { expect draw(read_tune(text)) == "{text}\n" }
+
+test "a drawn tune reads back the same" (sample: Sample) {
+  tune = sample.tune()
+  read = read_tune(draw(tune))
+  expect read.settings == tune.settings
+  expect read.bars.map(bar => bar.voices) == tune.bars.map(bar => bar.voices)
+}
+
+const melody = """
+  clef: treble
+  key: C major
+  time: 4/4
+  tempo: 120
+
+              -#O~~~~~~~~~@-
+                |         |
+  |-------------|------|--|/--------------||
+  |             |      |  |/              ||
+  |--------------------|------------------||
+  |        r8          |                  ||
+  |--------------------|------------------||
+  |                    |                  ||
+  |--------------------|------O..---------||
+  |  |                 |                  ||
+  |--|-----------------|------------------||
+     |
+    -@.
+  """
+
+test "a melody is drawn with ledger lines, flags and ties" { expect_redrawn(melody) }
