@@ -9,26 +9,71 @@ import ./tune { Tune }
 // A staff is only wider than this if it holds a single bar.
 const page_width = 80
 
-// A lone voice's stems point toward the middle line.
-fn stem_direction(note: Glyph, voices: Voices) -> Direction {
-  if voices == 2 { return Direction.of_voice(note.voice) }
-  if note.cell.position < middle_line { :up } else { :down }
+const shortest_stem = 3
+
+// Returns the runs of notes that a beam joins. Any other note is a group by itself.
+fn beam_groups(notes: [Glyph], voices: Voices) -> List<List<Glyph>> {
+  var groups = List<List<Glyph>>()
+  for voice in 0..voices {
+    var group = List<Glyph>()
+    for note in notes {
+      if note.voice != voice { continue }
+      group.push(note)
+      if note.event.note?.is_beamed == false { groups.push(replace(edit group, [])) }
+    }
+  }
+
+  groups
 }
 
-fn draw_stem(edit canvas: Canvas, note: Glyph, voices: Voices) {
-  direction = stem_direction(note, voices)
-  shape = note.event.value.shape
-  if shape == :whole {
-    if voices == 2 { canvas.write(note.cell.up(direction.rows), ":") }
+// A lone voice's stems point toward the middle line.
+fn stem_direction(group: [Glyph], voices: Voices) -> Direction {
+  if voices == 2 { return Direction.of_voice(group[0].voice) }
+  if group.sum(note => note.cell.position - middle_line) < 0 { :up } else { :down }
+}
+
+// Returns the position where a group's stems end. Its beams have to clear all the `glyphs` that
+// they pass, including rests and the other voice.
+fn stem_tip(group: [Glyph], glyphs: [Glyph], direction: Direction) -> Int {
+  from = glyphs.partition_point(glyph => glyph.cell.column < group[0].cell.column)
+  to = glyphs.partition_point(glyph => glyph.cell.column <= group[group.size - 1].cell.column)
+  var furthest = group[0].cell.position * direction.rows, length = shortest_stem
+  for glyph in glyphs[from..to] {
+    furthest = max(furthest, glyph.cell.position * direction.rows)
+  }
+
+  for note in group { length = max(length, note.flags() + 1) }
+  (furthest + length) * direction.rows
+}
+
+// Draws what `group[index]` has at one level of its stem: a flag, a beam to the next note, or a
+// stub.
+fn draw_beam(edit canvas: Canvas, group: [Glyph], index: Int, level: Int, cell: Cell, flag: Str) {
+  if group.size == 1 {
+    canvas.write(cell.right(1), flag)
+  } else if group.get(index + 1) is some(next) and next.flags() > level {
+    canvas.write(cell.right(1), "=".repeat(next.cell.column - cell.column - 1))
+  } else if index == 0 {
+    canvas.write(cell.right(1), "=")
+  } else if group[index - 1].flags() <= level {
+    canvas.write(cell.right(-1), "=")
+  }
+}
+
+fn draw_stems(edit canvas: Canvas, group: [Glyph], glyphs: [Glyph], voices: Voices) {
+  direction = stem_direction(group, voices)
+  if group[0].event.value.shape == :whole {
+    if voices == 2 { canvas.write(group[0].cell.up(direction.rows), ":") }
     return
   }
 
-  length = max(3, shape.flags + 1)
-  for rows in 1..=length {
-    cell = note.cell.up(rows * direction.rows)
-    canvas.write(cell, "|")
-    if rows > length - shape.flags {
-      canvas.write(cell.right(1), if direction == :up { "\\" } else { "/" })
+  tip = stem_tip(group, glyphs, direction)
+  flag: Str = if direction == :up { "\\" } else { "/" }
+  for index, note in group {
+    for level in 0..(tip - note.cell.position).abs() {
+      cell = Cell { ..note.cell, position: tip - level * direction.rows }
+      canvas.write(cell, "|")
+      if level < note.flags() { draw_beam(edit canvas, group, index, level, cell, flag) }
     }
   }
 }
@@ -68,7 +113,7 @@ fn draw_staff(bars: [BarLayout], voices: Voices, is_last: Bool) -> Text {
   }
 
   notes = glyphs.filter(glyph => glyph.event.note is not none)
-  for note in notes { draw_stem(edit canvas, note, voices) }
+  for group in beam_groups(notes, voices) { draw_stems(edit canvas, group, glyphs, voices) }
   for note in notes {
     if note.event.note?.is_tied == true { extend_tie(edit canvas, note) }
   }

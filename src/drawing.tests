@@ -32,3 +32,26 @@ const melody = """
   """
 
 test "a melody is drawn with ledger lines, flags and ties" { expect_redrawn(melody) }
+
+const duet = """
+  clef: bass
+  key: C major
+  time: 4/4
+  tempo: 120
+  voices: 2
+
+     |====|   |========|
+     |   =|   |=       |
+  |--|----|---|--------|---|--:---------||
+  |  @.   |   |   r16  |   |  O         ||
+  |-------@---|--------|---|------------||
+  |           |        |   |            ||
+  |-----------@--------@---|------------||
+  |                        |            ||
+  |--O---------------------|--O---------||
+  |  |                     |  :         ||
+  |--|---------------------|------------||
+     |
+  """
+
+test "two voices are drawn with their beams and stubs" { expect_redrawn(duet) }

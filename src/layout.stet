@@ -12,6 +12,8 @@ pub data BarLayout { glyphs: List<Glyph>, width: Int }
 
 data TimedGlyph { glyph: Glyph, start: Int, ends_tie: Bool }
 
+pub fn Glyph.flags(self) -> Int { @event.value.shape.flags }
+
 // Returns the head or the rest, with its dots and the start of its tie.
 pub fn Glyph.symbol(self) -> Text {
   value = @event.value

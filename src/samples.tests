@@ -11,7 +11,7 @@ pub type Row = Int where 0 <= it <= 3
 // The lowest of a tune's rows, from well below the staff to well above it.
 pub type Register = Int where -9 <= it <= 15
 
-pub data NoteStep { row: Row, leaps: Bool, alteration: Alteration, is_tied: Bool }
+pub data NoteStep { row: Row, leaps: Bool, alteration: Alteration, is_tied: Bool, is_beamed: Bool }
 pub type Step = note(is_lower: Bool, Value, NoteStep) | rest(is_lower: Bool, Value) | bar_line
 
 pub data Sample {
@@ -25,7 +25,7 @@ pub data Sample {
 fn Sample.note(self, step: NoteStep) -> Note {
   position = @register + step.row - if step.leaps { 7 } else { 0 }
   pitch = Pitch { step: @clef.step_at(position), alteration: step.alteration }
-  Note { pitch, is_tied: step.is_tied }
+  Note { pitch, is_tied: step.is_tied, is_beamed: step.is_beamed }
 }
 
 // Gives the end of each tie its first note's pitch, and drops a tie that has no note to end on.
@@ -40,6 +40,18 @@ fn mend_ties(edit bars: [Bar], voice: Int) {
         note.is_tied = note.is_tied and can_tie
         held = if note.is_tied { note.pitch } else { none }
       }
+    }
+  }
+}
+
+// Drops a beam unless it joins two notes that are short enough to have one.
+fn mend_beams(edit events: [Event]) {
+  var next_is_short = false
+  for index in reverse 0..events.size {
+    is_short = events[index].value.shape.flags > 0
+    if edit events[index].note is some(note) {
+      note.is_beamed = note.is_beamed and is_short and next_is_short
+      next_is_short = is_short
     }
   }
 }
@@ -62,5 +74,9 @@ pub fn Sample.tune(self) -> Tune {
   }
 
   for voice in 0..voices { mend_ties(edit bars, voice) }
+  for edit bar in bars {
+    for edit events in bar.voices { mend_beams(edit events) }
+  }
+
   Tune { settings: Settings { clef: @clef, key: @key, voices }, bars }
 }
