@@ -1,6 +1,7 @@
 // Draws a tune in the notation that the reader takes.
 import ./canvas { Canvas }
 import ./layout { BarLayout, Glyph, lay_out }
+import ./reader { read_tune }
 import ./settings { Voices }
 import ./staff { Cell, middle_line, top_line }
 import ./stems { Direction }
@@ -122,7 +123,7 @@ fn draw_staff(bars: [BarLayout], voices: Voices, is_last: Bool) -> Text {
   canvas.text()
 }
 
-pub fn draw(tune: Tune) -> Text {
+fn draw_staves(tune: Tune) -> Text {
   voices = tune.settings.voices
   var text = "{tune.settings.text()}\n", open_ties = List.filled(voices, false)
   var bars = List<BarLayout>()
@@ -139,4 +140,12 @@ pub fn draw(tune: Tune) -> Text {
   }
 
   text + draw_staff(bars, voices, is_last: true)
+}
+
+// Reads its own drawing back, so that a mistake in the layout can't change the music unnoticed.
+pub fn draw(tune: Tune) -> Text {
+  text = draw_staves(tune)
+  drawn = read_tune(text) catch problem { panic("the drawing can't be read: {problem.describe()}") }
+  if not drawn.is_same_music(tune) { panic("the drawing doesn't show the tune") }
+  text
 }

@@ -1,4 +1,3 @@
-import ./reader { read_tune }
 import ./samples { Sample }
 
 fn expect_redrawn(text: Str) { expect draw(read_tune(text)) == "{text}\n" }

@@ -3,17 +3,27 @@ import cli
 import io
 import system
 import ./bar_lengths { wrong_bars }
+import ./drawing { draw }
+import ./pitch { Key }
 import ./problem { Problem }
 import ./reader { read_tune }
 import ./sounds { note_list }
+import ./transpose { Mismatch, Semitones, transpose }
 import ./tune { Tune }
 
 // Reads a tune that's typed on five-line staves, from FILE or standard input.
 type Command =
-  | notes(file: cli.FileOrDash?)  // write a timed list of the notes
-  | check(file: cli.FileOrDash?)  // only flag the bars of the wrong length
+  | notes(file: cli.FileOrDash?)            // write a timed list of the notes
+  | check(file: cli.FileOrDash?)            // only flag the bars of the wrong length
+  | transpose(file: cli.FileOrDash?, Move)  // redraw the tune in another key
+
+data Move {
+  semitones: Semitones?,  // go up by N semitones, or down if N is negative
+  key: Key?,  // go to this key, such as Bb or F#m, by the shorter way unless --by is given
+} where semitones is not none or key is not none, "give --by, --to or both"
 
 Command is cli.Cli
+Move is cli.Cli { semitones as "--by N", key as "--to KEY" }
 
 const has_wrong_bars: u8 = 1
 const refused: u8 = 2
@@ -29,14 +39,21 @@ fn report(exit_code: u8, message: Str) -> u8 {
 }
 
 // Bars of the wrong length don't stop the output, since a test tune may have them on purpose.
-fn run(file: cli.FileOrDash?, output_for: fn(Tune) -> Text) -> u8 {
+fn run(file: cli.FileOrDash?, output_for: fn(Tune) -> Text fails Problem | Mismatch) -> u8 {
   name: Str = file?.file()?.text() else "<stdin>"
   text = read_input(file) catch e { return report(refused, "staves: {e}") }
   tune = read_tune(text) catch Problem(problem) {
     return report(refused, "{name}:{problem.describe()}")
   }
 
-  io.with_stdout(add => add(output_for(tune))) catch e {
+  output = output_for(tune) catch e {
+    return match e {
+      Problem(problem) => report(refused, "{name}:{problem.describe()}")
+      Mismatch(mismatch) => report(refused, "staves: {mismatch.message}")
+    }
+  }
+
+  io.with_stdout(add => add(output)) catch e {
     return report(output_lost, "staves: the output is incomplete: {e}")
   }
 
@@ -53,5 +70,6 @@ fn main() -> u8 {
   match command {
     :notes(file) => run(file, note_list)
     :check(file) => run(file, _ => "")
+    :transpose(file, move) => run(file, tune => draw(transpose(tune, move.semitones, move.key)))
   }
 }

@@ -55,6 +55,46 @@ test "a bar of the wrong length is flagged, and lasts as long as it's written" w
   })
 }
 
+test "transpose draws a tune whose notes have all moved" with scenarios {
+  stdout = list_of([
+    "1 1 0 1/4 A5 81 0.000 0.667",
+    "1 1 1/2 1/4 C5 72 1.333 2.000",
+    "1 2 3/4 3/4 Bb4 70 2.000 4.000",
+  ])
+
+  options: Str = each("--by 3", "--to Bb", "--by 3 --to Bb")
+  with_tool(() => {
+    moved = run_command("transpose waltz {options}")
+    expect moved.exit_code == 0 and moved.stdout.contains("key: Bb major\n")
+    expect run_command("notes", input: moved.stdout) == CommandResult { stdout }
+  })
+}
+
+fn expect_refused(arguments: Str, message: Str) {
+  expect run_command(arguments) == CommandResult { exit_code: 2, stderr: "{message}\n" }
+}
+
+test "a move that can't be made is refused" with scenarios {
+  with_tool(() => {
+    expect_refused(
+      "transpose waltz --to Am",
+      "staves: the tune is in G major, so the new key has to be major too",
+    )
+    expect_refused(
+      "transpose waltz --by -2 --to A",
+      "staves: --by -2 leads from G major to F major, not to A major",
+    )
+    expect_refused(
+      "transpose waltz --by 50",
+      "waltz:5:1: bar 1 would have G#9, which is outside MIDI's range",
+    )
+    expect run_command("transpose waltz --by 49").exit_code == 0
+    for options in ["", "--to H", "--by 128", "--by x"] {
+      expect run_command("transpose waltz {options}").exit_code == 2
+    }
+  })
+}
+
 test "input that can't be read ends with 2 and no output" with scenarios {
   with_tool(() => {
     expect run_command("notes bad")

@@ -94,3 +94,12 @@ pub fn Key.from_name(name: Str) -> Key? {
 
   none
 }
+
+pub Key is Shown {
+  fn text(self) -> Text { @name() }
+}
+
+pub Key is FromText {
+  misfit = "must be a key of up to seven sharps or flats, such as Bb or F#m"
+  fn read(text: Str) -> Key? { Key.from_name(text) }
+}

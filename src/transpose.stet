@@ -12,7 +12,7 @@ fn leads_to(from: Key, semitones: Semitones, to: Key) -> Bool {
 }
 
 // Keeps the key for whole octaves. Otherwise it has at most five flats or six sharps.
-pub fn key_after(from: Key, semitones: Semitones) -> Key {
+fn key_after(from: Key, semitones: Semitones) -> Key {
   claim leads_to(from, semitones, result)
 
   if semitones % 12 == 0 { return from }
@@ -20,7 +20,7 @@ pub fn key_after(from: Key, semitones: Semitones) -> Key {
 }
 
 // Takes the shorter way, or goes up if both are six semitones.
-pub fn semitones_between(from: Key, to: Key) -> Semitones {
+fn semitones_between(from: Key, to: Key) -> Semitones {
   claim -5 <= result <= 6
   claim if from.mode == to.mode { leads_to(from, result, to) }
 
@@ -87,7 +87,7 @@ fn move_bar(bar: Bar, interval: Interval) -> Bar {
   Bar { place: bar.place, voices: bar.voices.map(events => move_voice(events, interval)) }
 }
 
-pub fn transposed(tune: Tune, semitones: Semitones, key: Key) -> Tune {
+fn transposed(tune: Tune, semitones: Semitones, key: Key) -> Tune {
   require leads_to(tune.settings.key, semitones, key)
 
   // Every pitch moves by `semitones`. Bars, voices, lengths, rests, ties and beams stay the same.
@@ -103,4 +103,43 @@ pub fn transposed(tune: Tune, semitones: Semitones, key: Key) -> Tune {
     settings: Settings { ..tune.settings, key },
     bars: tune.bars.map(bar => move_bar(bar, interval)),
   }
+}
+
+// The new key doesn't go with the tune's mode, or with the number of semitones.
+pub data Mismatch { message: Text }
+
+fn check_range(tune: Tune) {
+  for index, bar in tune.bars {
+    for events in bar.voices {
+      for event in events {
+        if event.note is some(note) and not note.pitch.is_in_range() {
+          fail bar.place.problem(
+            "bar {index + 1} would have {note.pitch.name()}, which is outside MIDI's range"
+          )
+        }
+      }
+    }
+  }
+}
+
+// Works out whichever of the semitones and the key wasn't asked for. With neither, nothing moves.
+pub fn transpose(tune: Tune, asked_semitones: Semitones?, asked_key: Key?) -> Tune {
+  from = tune.settings.key
+  semitones = asked_semitones else semitones_between(from, asked_key else from)
+  key = asked_key else key_after(from, semitones)
+  if key.mode != from.mode {
+    fail Mismatch {
+      message: "the tune is in {from}, so the new key has to be {from.mode.name} too",
+    }
+  }
+
+  if not leads_to(from, semitones, key) {
+    fail Mismatch {
+      message: "--by {semitones} leads from {from} to {key_after(from, semitones)}, not to {key}",
+    }
+  }
+
+  moved = transposed(tune, semitones, key)
+  check_range(moved)
+  moved
 }

@@ -22,3 +22,7 @@ pub fn total_ticks(events: [Event]) -> Int { events.sum(event => event.value.tic
 pub fn Bar.ticks(self) -> Int {
   @voices.map(events => total_ticks(events)).max() else panic("a tune has at least one voice")
 }
+
+pub fn Tune.is_same_music(self, other: Tune) -> Bool {
+  @settings == other.settings and @bars.map(bar => bar.voices) == other.bars.map(bar => bar.voices)
+}
