@@ -54,3 +54,15 @@ const duet = """
   """
 
 test "two voices are drawn with their beams and stubs" { expect_redrawn(duet) }
+
+const alphabet = " -|=~@O.:#bnr48/\\\n%"
+
+// `draw` panics unless its drawing reads back, so this also tries tunes that only a typist makes.
+test "a damaged tune is refused, or else can be redrawn" (is_duet: Bool, edits: List<(u16, u8)>) {
+  var text = copy (if is_duet { duet } else { melody }).bytes
+  for (at, symbol) in edits.first_items(3) {
+    text[Int(at) % text.size] = alphabet[Int(symbol) % alphabet.size]
+    tune = read_tune(text.utf8_lossy()) catch _ { continue }
+    expect read_tune(draw(tune)).is_same_music(tune)
+  }
+}

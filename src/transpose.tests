@@ -1,5 +1,8 @@
+import ./drawing { draw }
 import ./pictures { on_staff }
 import ./reader { read_tune }
+import ./samples { Sample }
+import ./sounds { sounds_of }
 
 fn key_named(name: Str) -> Key { Key.from_name(name) else panic("there's no key {name}") }
 
@@ -46,4 +49,16 @@ test "a note of the old key is a note of the new one, on the same degree" (
   pitch = move_pitch(Pitch { step, alteration: from.alteration_at(step) }, interval)
   expect pitch.alteration == to.alteration_at(pitch.step)
   expect (pitch.step - 4 * to.fifths - (step - 4 * from.fifths)) % 7 == 0
+}
+
+// The samples' rows leave this much room in MIDI's range.
+type SmallMove = Int where -13 <= it <= 13
+
+test "a redrawn tune sounds the same, only higher or lower" (sample: Sample, semitones: SmallMove) {
+  tune = sample.tune()
+  redrawn = read_tune(draw(transpose(tune, semitones, none)))
+  expect sounds_of(redrawn)
+      .map(sound => (sound.voice, sound.start, sound.length, sound.pitch.midi()))
+    == sounds_of(tune)
+      .map(sound => (sound.voice, sound.start, sound.length, sound.pitch.midi() + semitones))
 }
