@@ -1,0 +1,83 @@
+#!/usr/bin/env python3
+# Types a long, dense tune for two voices, and runs it through each of the built program's commands.
+import os
+import random
+import subprocess
+import sys
+from fractions import Fraction
+
+BARS = int(sys.argv[1]) if len(sys.argv) > 1 else 4000
+TOP, BOTTOM = 19, -11  # Stems end here, in positions up from the bottom line.
+
+# Each beat is a list of (flags, dots) that adds up to a quarter.
+BEATS = [
+    [(0, 0)],
+    [(1, 0), (1, 0)],
+    [(1, 1), (2, 0)],
+    [(2, 0), (1, 0), (2, 0)],
+    [(1, 2), (3, 0)],
+    [(4, 0), (3, 1), (2, 0), (1, 0)],
+]
+
+
+def type_staff(bars, rng):
+    """Returns a staff's text, and the number of sounds on it."""
+    cells, column, sounds = {}, 3, 0
+
+    def write(position, at, text):
+        cells.update({(position, at + offset): symbol for offset, symbol in enumerate(text)})
+
+    for _ in range(bars):
+        for tip, toward_head in [(TOP, -1), (BOTTOM, 1)] * 4:
+            beat, previous_stem, tied_row = rng.choice(BEATS), None, None
+            for index, (flags, dots) in enumerate(beat):
+                if tied_row is None and rng.random() < 0.15:
+                    write(4 - 3 * toward_head, column, f"r{4 << flags}{'.' * dots}")
+                    column += 8
+                    continue
+
+                row, sign = tied_row, ""
+                if row is None:
+                    row, sign = rng.randint(-5, 13), rng.choice(["", "", "#", "b", "n", "x", "bb"])
+                    sounds += 1
+
+                tied_row = row if index + 1 < len(beat) and rng.random() < 0.3 else None
+                tie = "" if tied_row is None else "~"
+                write(row, column - len(sign), f"{sign}@{'.' * dots}{tie}")
+                for level, position in enumerate(range(tip, row, toward_head)):
+                    write(position, column, "|=" if level < flags else "|")
+                if previous_stem is not None:
+                    write(tip, previous_stem + 1, "=" * (column - previous_stem - 1))
+                previous_stem, column = column, column + 8
+
+        for position in range(9):
+            write(position, column, "|")
+        column += 4
+
+    rows = []
+    for position in range(TOP, BOTTOM - 1, -1):
+        blank = "-" if position in (0, 2, 4, 6, 8) else " "
+        rows.append("".join(cells.get((position, at), blank) for at in range(column)).rstrip())
+    return "\n".join(rows), sounds
+
+
+def run(text, *arguments):
+    command = [os.environ["PROGRAM"], *arguments]
+    return subprocess.run(command, input=text, stdout=subprocess.PIPE, text=True, check=True).stdout
+
+
+def sounds_in(text, semitones):
+    rows = [line.split("\t") for line in run(text, "notes").splitlines()[1:]]
+    return [(*row[:4], int(row[5]) + semitones, *row[6:]) for row in rows]
+
+
+# Half of the bars are on one very wide staff.
+rng = random.Random(1)
+staves = [type_staff(bars, rng) for bars in [BARS // 2] + [2] * (BARS // 4)]
+tune = "key: Eb\nvoices: 2\n" + ("\n" * 20).join(text for text, _ in staves)
+
+assert run(tune, "check") == ""
+expected = sounds_in(tune, 6)
+assert len(expected) == sum(sounds for _, sounds in staves)
+assert all(Fraction(sound[2]) // 1 == int(sound[1]) - 1 for sound in expected)
+assert sounds_in(run(tune, "transpose", "--by", "6"), 0) == expected
