@@ -68,6 +68,13 @@ spec fn is_moved_bar(before: Bar, after: Bar, semitones: Int) -> Bool {
   }
 }
 
+// Every pitch has moved by `semitones`. Bars, voices, lengths, rests, ties and beams are the same.
+spec fn is_moved_tune(before: Tune, after: Tune, semitones: Int) -> Bool {
+  before.bars.size == after.bars.size and every index in 0..before.bars.size {
+    is_moved_bar(before.bars[index], after.bars[index], semitones)
+  }
+}
+
 fn move_event(event: Event, interval: Interval) -> Event {
   claim is_moved_event(event, result, interval.semitones)
 
@@ -90,12 +97,7 @@ fn move_bar(bar: Bar, interval: Interval) -> Bar {
 fn transposed(tune: Tune, semitones: Semitones, key: Key) -> Tune {
   require leads_to(tune.settings.key, semitones, key)
 
-  // Every pitch moves by `semitones`. Bars, voices, lengths, rests, ties and beams stay the same.
-  claim result.bars.size == tune.bars.size
-  claim every index in 0..tune.bars.size {
-    is_moved_bar(tune.bars[index], result.bars[index], semitones)
-  }
-
+  claim is_moved_tune(tune, result, semitones)
   claim result.settings == Settings { ..tune.settings, key }
 
   interval = Interval.between(tune.settings.key, semitones, key)
@@ -124,6 +126,13 @@ fn check_range(tune: Tune) {
 
 // Works out whichever of the semitones and the key wasn't asked for. With neither, nothing moves.
 pub fn transpose(tune: Tune, asked_semitones: Semitones?, asked_key: Key?) -> Tune {
+  // The tune moves as far as was asked, and only its key setting changes.
+  spec way_to_key = semitones_between(tune.settings.key, asked_key else tune.settings.key)
+  claim if succeeds { is_moved_tune(tune, result, asked_semitones else way_to_key) }
+  claim if succeeds {
+    result.settings == Settings { ..tune.settings, key: asked_key else result.settings.key }
+  }
+
   from = tune.settings.key
   semitones = asked_semitones else semitones_between(from, asked_key else from)
   key = asked_key else key_after(from, semitones)
