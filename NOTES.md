@@ -19,3 +19,24 @@ SPEC.md gives no notation, so the whole of it is our choice. These choices matte
 5. Transposing moves every pitch by the same number of semitones, and leaves the rhythm unchanged.
 6. A staff that the program draws reads back as the tune that it was meant to show.
 7. No mark that I typed is silently ignored. If it can't be read, I'm told where it is.
+
+## Other rules
+- The end of a staff ends its last bar, with or without a bar line. A tie may go on to the next staff.
+- Accidentals apply from left to right on the page, whatever the voices' timing.
+- A tie has to end on the next thing in its voice, on the same row. An accidental there has to agree
+  with the first note, and then holds for its bar like any other.
+- A beam joins neighboring notes of one voice and bar, and may pass over rests.
+- A bar lasts as long as its longer voice, even if that's wrong, and both voices start it together.
+- One voice may be left out of a bar. A bar with nothing in it is flagged.
+- `r1` always lasts a whole note, so a silent bar of 3/4 is `r2.`.
+- With a pickup, the first bar is bar 1, and the last may be full or short by the pickup.
+- A tied sound is listed in the bar where it starts.
+- Pitches have to be in MIDI's range, C-1 to G9, before and after transposing. A tempo or a number
+  of beats is at most a billion.
+- `--by` chooses a key of at most five flats or six sharps, but keeps the key for whole octaves.
+  `--to` goes up if both ways are six semitones. Given together, they have to agree, and neither
+  changes major to minor.
+- A transposed note that would need a triple sharp or flat takes a neighboring letter.
+- Redrawing keeps the settings and the beams, but not comments, spacing, double bars, needless
+  accidentals or a lone voice's stem directions. Staves wrap between bars at 80 columns.
+- Only the first thing that can't be read is reported.
