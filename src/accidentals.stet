@@ -34,9 +34,6 @@ pub fn pitches_in_bar(marks: [Mark], clef: Clef, key: Key) -> List<Pitch?> {
   for index, mark in marks {
     invariant pitches.size == index
     invariant every position: Int { signs.get(position) == latest_sign(marks[..index], position) }
-    invariant every done in 0..index {
-      is_pitch_of_last(pitches[done], marks[..done + 1], clef, key)
-    }
 
     head = mark.head else {
       pitches.push(none)

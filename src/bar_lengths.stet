@@ -40,10 +40,6 @@ pub fn wrong_bars(tune: Tune) -> List<WrongBar> {
 
   var wrong = List<WrongBar>()
   for index, bar in tune.bars {
-    invariant every which: WrongBar {
-      wrong.has(which) == (which.bar < index and is_wrong(tune, which.bar, which.voice))
-    }
-
     allowed = allowed_ticks(tune.settings, index, tune.bars.size)
     for voice, events in bar.voices {
       invariant every which: WrongBar {

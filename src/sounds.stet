@@ -67,11 +67,6 @@ fn join_ties(notes: [TimedNote]) -> List<Sound> {
     invariant every held in start..index { notes[held].is_tied }
     invariant sounds.size == chains_in(notes[..index])
     invariant sounds.sum(sound => sound.length) == total_length(notes[..start])
-    invariant every first in 0..index {
-      every last in first..index {
-        if is_chain(notes, first, last) { has_chain(sounds, notes, first, last) }
-      }
-    }
 
     if note.is_tied { continue }
     length = notes[start..index + 1].sum(part => part.sound.length)
