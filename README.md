@@ -104,6 +104,7 @@ Checked on every run of `transpose`: the drawing is read back, and the program s
 unless it's the transposed tune.
 
 Only tested: finding the marks in the text, sorting them into bars and voices, carrying a tie's
-pitch to its second note, each clef's rows, MIDI numbers and note names, start times, how transposed
-notes are spelled, which moves are refused, and all that's printed. The tests include a separate
-model on generated tunes, damaged input, and a tune of 4,000 dense bars through the built program.
+pitch to its second note, each clef's rows, MIDI numbers and note names, a time signature's length,
+start times, how transposed notes are spelled, which moves are refused, and all that's printed. The
+tests include a separate model on generated tunes, damaged input, and a tune of 4,000 dense bars
+through the built program.
