@@ -8,6 +8,8 @@ SPEC.md gives no notation, so the whole of it is our choice. These choices matte
 - **Does an accidental end at the bar line if its note is tied over it?** The tied note keeps its
   pitch, since it's one sound. Later notes in the new bar go back to the key.
 - **Does an accidental reach the other voice?** Yes, since SPEC.md gives it to the staff position.
+- **Is a comment line a row?** Between a note and its staff, either answer could give a pitch that
+  wasn't meant, so it's refused there.
 - **Are chords, triplets, repeats, or changes of clef, key or time wanted?** SPEC.md names none of
   them, so they're refused.
 
@@ -22,6 +24,8 @@ SPEC.md gives no notation, so the whole of it is our choice. These choices matte
 
 ## Other rules
 - The end of a staff ends its last bar, with or without a bar line. A tie may go on to the next staff.
+- A comment may be indented. Between two staves, comments only choose between gaps that have the same
+  number of blank lines, and a comment alone is enough of a gap.
 - Accidentals apply from left to right on the page, whatever the voices' timing.
 - A tie has to end on the next thing in its voice, on the same row. An accidental there has to agree
   with the first note, and then holds for its bar like any other.

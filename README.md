@@ -56,7 +56,9 @@ exits with 2 if the tune or the command line is refused, and with 3 if output wa
 
 ## The notation
 
-Settings come first, and each may be left out. A line that begins with `%` is a comment.
+Settings come first, and each may be left out. A line that begins with `%` is a comment. It may be
+above, between or below the staves, but it's refused among a staff's rows, which include the notes
+above and below its lines.
 
 | Setting | Values | Default |
 |-|-|-|

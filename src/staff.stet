@@ -77,8 +77,25 @@ fn check_row(row: Str, position: Int, start: Place) {
   }
 }
 
+// A comment between two rows may or may not be meant as a row, and either guess could change
+// pitches.
+fn check_comments(lines: [Str], from: Int, to: Int) {
+  var has_begun = false, comment: Int? = none
+  for index in from..to {
+    if has_begun and is_comment(lines[index]) { comment = comment else index }
+    if is_empty_row(lines[index]) { continue }
+    if comment is some(at) {
+      fail start_of(at)
+        .problem("a comment can't be among a staff's rows: put it above or below them")
+    }
+
+    has_begun = true
+  }
+}
+
 // Makes a staff of `lines[from..to]`, whose top line is `lines[top]`.
 fn cut_staff(lines: [Str], from: Int, top: Int, to: Int) -> Staff {
+  check_comments(lines, from, to)
   var rows = List<List<u8>>()
   for index in from..to {
     row: Str = if is_empty_row(lines[index]) { "" } else { lines[index] }
@@ -89,12 +106,24 @@ fn cut_staff(lines: [Str], from: Int, top: Int, to: Int) -> Staff {
   Staff { rows, first_line: from + 1, highest: top_line + top - from }
 }
 
+data Gap { blanks: Int = 0, comments: Int = 0 }
+
+Gap is Ordered
+
 // The rows from `from` to `to` lie between two staves, which divide them at the widest blank gap.
+// Comments only settle a draw, so that adding one can't move a note to the other staff.
 // Returns the first row that belongs to the second staff.
 fn dividing_row(lines: [Str], from: Int, to: Int) -> Int {
-  var widest = 0, gap = 0, row: Int? = none
+  var widest = Gap {}, gap = Gap {}, row: Int? = none
   for index in from..to {
-    gap = if is_empty_row(lines[index]) { gap + 1 } else { 0 }
+    if lines[index].is_blank() {
+      gap.blanks += 1
+    } else if is_comment(lines[index]) {
+      gap.comments += 1
+    } else {
+      gap = Gap {}
+    }
+
     if gap == widest { row = none }
     if gap > widest {
       widest = gap

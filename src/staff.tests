@@ -13,7 +13,33 @@ fn problem_in(text: Str) -> Text {
 
 test "rows above and below the lines continue the positions" {
   expect heads_in(" -O-\n\n{bare}    O\n    -O-\n") == [[10, -1, -2]]
-  expect heads_in("{bare}% A comment counts as a blank row.\n -O-\n") == [[-2]]
+  expect heads_in("{bare}\n -O-\n") == [[-2]]
+}
+
+const misplaced = "a comment can't be among a staff's rows: put it above or below them"
+
+test "a comment among a staff's rows is refused" {
+  expect problem_in("  O\n% G5 or A5?\n{bare}") == "2:1: {misplaced}"
+  expect problem_in("{bare}% C4 or D4?\n -O-\n") == "10:1: {misplaced}"
+  expect problem_in("---\n  %O\n---\n\n---\n\n---\n\n---\n") == "2:1: {misplaced}"
+  expect problem_in("{bare}\n%\n%\n O\n\n\n{bare}") == "11:1: {misplaced}"
+}
+
+test "a comment may be above, between or below the staves" {
+  expect heads_in("%\n O\n{bare} O\n% Verse\n O\n{bare} O\n\n  %\n") == [[9, -1], [9, -1]]
+  expect heads_in("{bare}\n -O-\n\n% Verse\n{bare}") == [[-2], []]
+}
+
+test "adding comments never moves a head" {
+  var lines = " -O-\n\n{bare}\n -O-\n\n\n -O-\n\n{bare}\n -O-".lines()
+  at = each(0..lines.size + 1)
+  for _ in 0..each(1, 2, 3) { lines.insert(at, "% A comment") }
+  text = lines.join("\n")
+  if at is 0 | 13 | 14 | 15 | 28 {
+    expect heads_in(text) == [[10, -2], [10, -2]]
+  } else {
+    expect heads_in(text) fails
+  }
 }
 
 test "rows between two staves are divided at the widest gap" {
