@@ -25,9 +25,26 @@ table suffix(alteration: Alteration) -> Str {
 // A step counts letters up from C-1, which is MIDI's lowest note, so middle C is step 35.
 pub data Pitch { step: Int, alteration: Alteration }
 
-fn letter_of(step: Int) -> Letter { Letter.all[step.floor_mod(7)] }
+fn letter_of(step: Int) -> Letter {
+  // The letters go up from middle C, and come round again every seven steps.
+  claim result == [Letter.c, :d, :e, :f, :g, :a, :b][(step - 35).floor_mod(7)]
+
+  Letter.all[step.floor_mod(7)]
+}
+
+// Counts the piano's keys from middle C, which is 60, without using the table of letters. White
+// keys are a tone apart, except that E is next to F, and B to C.
+pub spec fn white_key(step: Int) -> Int {
+  above_middle_c = step - 35
+  e_to_f_crossings = (above_middle_c + 4).floor_div(7)
+  b_to_c_crossings = above_middle_c.floor_div(7)
+  60 + 2 * above_middle_c - e_to_f_crossings - b_to_c_crossings
+}
 
 pub fn Pitch.midi(self) -> Int {
+  // The number is the white key's, and one more for each sharp or less for each flat.
+  claim result == white_key(@step) + @alteration
+
   12 * @step.floor_div(7) + letter_of(@step).semitones + @alteration
 }
 
@@ -46,6 +63,18 @@ pub table Clef | bottom_line_step: Int {
 
 // A position counts lines and spaces up from the staff's bottom line, which is 0.
 pub fn Clef.step_at(self, position: Int) -> Int { @bottom_line_step + position }
+
+// The treble clef puts G4 on the second line, and the bass clef F3 on the fourth. The alto clef
+// puts middle C on the third line, and the tenor clef on the fourth.
+claim white_key(Clef.treble.step_at(2)) == 67 and white_key(Clef.bass.step_at(6)) == 53
+claim white_key(Clef.alto.step_at(4)) == 60 and white_key(Clef.tenor.step_at(6)) == 60
+
+// Whatever the clef, a higher row is a higher white key, and seven rows are an octave.
+pub proof fn rows_climb_the_keyboard(clef: Clef, position: i32) {
+  spec here = Pitch { step: clef.step_at(position), alteration: 0 }
+  claim 1 <= Pitch { ..here, step: clef.step_at(Int(position) + 1) }.midi() - here.midi() <= 2
+  claim Pitch { ..here, step: clef.step_at(Int(position) + 7) }.midi() == here.midi() + 12
+}
 
 // The number of sharps in a key signature, or of flats if it's negative.
 pub type Fifths = Int where -7 <= it <= 7

@@ -35,6 +35,22 @@ test "pitches have MIDI's numbers" {
   expect not Pitch { step: 0, alteration: -1 }.is_in_range()
 }
 
+test "every spelling of every pitch has its name and number" {
+  keyboard = "C.D.EF.G.A.B"
+  var step = 0
+  for number in 0..132 {
+    letter = Char(keyboard[number % 12])
+    if letter == '.' { continue }
+    for (sign, alteration) in [("bb", -2), ("b", -1), ("", 0), ("#", 1), ("##", 2)] {
+      pitch = Pitch { step, alteration }
+      expect pitch.name() == "{letter}{sign}{number / 12 - 1}"
+      expect pitch.midi() == number + alteration
+    }
+
+    step += 1
+  }
+}
+
 test "keys are named around the circle of fifths" {
   for index, tonic in "Cb Gb Db Ab Eb Bb F C G D A E B F# C#".words().list() {
     expect key_named(tonic) == Key { fifths: index - 7, mode: :major }

@@ -45,7 +45,12 @@ pub type Count = Int where 1 <= it <= 1_000_000_000
 // A length as a time signature gives it, where 6/8 isn't the same as 3/4.
 pub data Meter { beats: Count, unit: Shape }
 
-pub fn Meter.ticks(self) -> Int { @beats * @unit.ticks() }
+pub fn Meter.ticks(self) -> Int {
+  // A bar of n/d lasts exactly that fraction of a whole note.
+  claim result * @unit.denominator == @beats * ticks_per_whole
+
+  @beats * @unit.ticks()
+}
 
 pub fn Meter.name(self) -> Text { "{@beats}/{@unit.denominator}" }
 
