@@ -1,7 +1,7 @@
 // Works out when each note of a tune sounds, and writes the list.
 import ./pitch { Pitch }
-import ./rhythm { fraction, seconds }
-import ./tune { Tune }
+import ./rhythm { Count, fraction, seconds }
+import ./tune { Bar, Event, Tune, duration, longest }
 
 // Voices and bars count from 1, and times are in ticks.
 pub data Sound { voice: Int, bar: Int, start: Int, length: Int, pitch: Pitch }
@@ -9,11 +9,85 @@ pub data Sound { voice: Int, bar: Int, start: Int, length: Int, pitch: Pitch }
 // What one written note would sound by itself.
 data TimedNote { sound: Sound, is_tied: Bool }
 
+spec fn events_of(bar: Bar, voice: Int) -> [Event] { bar.voices.get(voice) else [] }
+
+spec fn notes_in(events: [Event]) -> Int { events.count(event => event.note is not none) }
+
+spec fn notes_in_bars(bars: [Bar], voice: Int) -> Int {
+  bars.sum(bar => notes_in(events_of(bar, voice)))
+}
+
+spec fn length_of_bars(bars: [Bar]) -> Int { bars.sum(bar => longest(bar.voices)) }
+
+// Says that a voice's event, if it's a note, is in `notes` after just the notes that precede it. It
+// starts when the earlier bars have ended, and then the voice's earlier notes and rests in its bar.
+spec fn is_listed(notes: [TimedNote], bars: [Bar], voice: Int, bar: Int, at: Int) -> Bool {
+  written = bars.get(bar) else return false
+  events = events_of(written, voice)
+  event = events.get(at) else return false
+  note = event.note else return true
+  timed = notes.get(notes_in_bars(bars[..bar], voice) + notes_in(events[..at])) else return false
+  timed.sound.voice == voice + 1
+    and timed.sound.bar == bar + 1
+    and timed.sound.start == length_of_bars(bars[..bar]) + duration(events[..at])
+    and timed.sound.length == event.value.ticks()
+    and timed.sound.pitch == note.pitch
+    and timed.is_tied == note.is_tied
+}
+
+spec fn ends_by(sound: Sound, time: Int) -> Bool {
+  sound.length > 0 and sound.start + sound.length <= time
+}
+
+spec fn are_in_turn(notes: [TimedNote]) -> Bool {
+  every later in 0..notes.size {
+    every earlier in 0..later { ends_by(notes[earlier].sound, notes[later].sound.start) }
+  }
+}
+
 fn timed_notes(tune: Tune, voice: Int) -> List<TimedNote> {
+  // Every note of the voice is there once, in order, and nothing else is.
+  claim result.size == notes_in_bars(tune.bars, voice)
+  claim every bar in 0..tune.bars.size {
+    every at in 0..events_of(tune.bars[bar], voice).size {
+      is_listed(result, tune.bars, voice, bar, at)
+    }
+  }
+
+  // Each ends before the next begins.
+  claim are_in_turn(result)
+  claim every note in result { note.sound.voice == voice + 1 }
+
   var notes = List<TimedNote>(), bar_start = 0
   for index, bar in tune.bars {
+    invariant are_in_turn(notes)
+    invariant every note in notes {
+      note.sound.voice == voice + 1 and ends_by(note.sound, bar_start)
+    }
+
+    invariant bar_start == length_of_bars(tune.bars[..index])
+    invariant notes.size == notes_in_bars(tune.bars[..index], voice)
+    invariant every done in 0..index {
+      every at in 0..events_of(tune.bars[done], voice).size {
+        is_listed(notes, tune.bars, voice, done, at)
+      }
+    }
+
     var start = bar_start
-    for event in bar.voices[voice] {
+    for next, event in bar.voices[voice] {
+      invariant are_in_turn(notes)
+      invariant every note in notes { note.sound.voice == voice + 1 and ends_by(note.sound, start) }
+      invariant start == bar_start + duration(bar.voices[voice][..next])
+      invariant notes.size
+        == notes_in_bars(tune.bars[..index], voice) + notes_in(bar.voices[voice][..next])
+      invariant every done in 0..index {
+        every at in 0..events_of(tune.bars[done], voice).size {
+          is_listed(notes, tune.bars, voice, done, at)
+        }
+      }
+
+      invariant every at in 0..next { is_listed(notes, tune.bars, voice, index, at) }
+
       length = event.value.ticks()
       if event.note is some(note) {
         sound = Sound { voice: voice + 1, bar: index + 1, start, length, pitch: note.pitch }
@@ -47,6 +121,12 @@ spec fn has_chain(sounds: [Sound], notes: [TimedNote], first: Int, last: Int) ->
     and sound == Sound { ..notes[first].sound, length: sound.length }
 }
 
+spec fn never_overlap(sounds: [Sound]) -> Bool {
+  every later in 0..sounds.size {
+    every earlier in 0..later { ends_by(sounds[earlier], sounds[later].start) }
+  }
+}
+
 fn join_ties(notes: [TimedNote]) -> List<Sound> {
   require notes.is_empty() or not notes[notes.size - 1].is_tied
 
@@ -61,9 +141,29 @@ fn join_ties(notes: [TimedNote]) -> List<Sound> {
   // No sounding time is gained or lost.
   claim result.sum(sound => sound.length) == total_length(notes)
 
+  // Joining brings in no other voice, and doesn't run one sound into the next.
+  claim every sound in result {
+    any note in notes { sound.voice == note.sound.voice }
+  }
+
+  claim if are_in_turn(notes) { never_overlap(result) }
+
   var sounds = List<Sound>(), start = 0
   for index, note in notes {
     invariant 0 <= start <= index and (start == 0 or not notes[start - 1].is_tied)
+    invariant every sound in sounds {
+      any other in notes { sound.voice == other.sound.voice }
+    }
+
+    invariant if are_in_turn(notes) { never_overlap(sounds) }
+    invariant if are_in_turn(notes) and start < notes.size {
+      every sound in sounds { ends_by(sound, notes[start].sound.start) }
+    }
+
+    invariant if are_in_turn(notes) and index < notes.size {
+      notes[start].sound.start + total_length(notes[start..index]) <= notes[index].sound.start
+    }
+
     invariant every held in start..index { notes[held].is_tied }
     invariant sounds.size == chains_in(notes[..index])
     invariant sounds.sum(sound => sound.length) == total_length(notes[..start])
@@ -77,23 +177,53 @@ fn join_ties(notes: [TimedNote]) -> List<Sound> {
   sounds
 }
 
-// Returns the sounds in the order that they start, with the first voice first.
+fn sounds_in_voice(tune: Tune, voice: Int) -> List<Sound> {
+  claim result == join_ties(timed_notes(tune, voice))
+  claim every sound in result { sound.voice == voice + 1 }
+
+  // A voice never has two sounds at once, even if its bars have the wrong lengths.
+  claim never_overlap(result)
+
+  join_ties(timed_notes(tune, voice))
+}
+
 pub fn sounds_of(tune: Tune) -> List<Sound> {
+  // It has each voice's sounds once, and nothing else.
+  claim if tune.settings.voices == 1 {
+    is_permutation(result, sounds_in_voice(tune, 0))
+  } else {
+    is_permutation(result, sounds_in_voice(tune, 0) + sounds_in_voice(tune, 1))
+  }
+
+  // They're in the order that they start, with the first voice first.
+  claim every later in 0..result.size {
+    every earlier in 0..later {
+      (result[earlier].start, result[earlier].voice) <= (result[later].start, result[later].voice)
+    }
+  }
+
   var sounds = List<Sound>()
-  for voice in 0..tune.settings.voices { sounds.append(join_ties(timed_notes(tune, voice))) }
+  for voice in 0..tune.settings.voices { sounds.append(sounds_in_voice(tune, voice)) }
   sounds.sort_by_int(sound => sound.start)
   sounds
 }
 
+const list_heading = "voice\tbar\tstart\tlength\tpitch\tmidi\tstart_s\tend_s\n"
+
+fn Sound.row(self, tempo: Count) -> Text {
+  var row = "{@voice}\t{@bar}\t{fraction(@start)}\t{fraction(@length)}\t"
+  row.add("{@pitch.name()}\t{@pitch.midi()}\t")
+  row.add("{seconds(@start, tempo)}\t{seconds(@start + @length, tempo)}\n")
+  row
+}
+
 // Returns tab-separated rows under a heading.
 pub fn note_list(tune: Tune) -> Text {
-  tempo = tune.settings.tempo
-  var list = "voice\tbar\tstart\tlength\tpitch\tmidi\tstart_s\tend_s\n"
-  for sound in sounds_of(tune) {
-    list.add("{sound.voice}\t{sound.bar}\t{fraction(sound.start)}\t{fraction(sound.length)}\t")
-    list.add("{sound.pitch.name()}\t{sound.pitch.midi()}\t")
-    list.add("{seconds(sound.start, tempo)}\t{seconds(sound.start + sound.length, tempo)}\n")
-  }
+  // Each sound has one row, in order, and nothing else is written.
+  claim result.bytes
+    == list_heading.bytes + sounds_of(tune).flat_map(sound => sound.row(tune.settings.tempo).bytes)
 
+  var list: Text = list_heading
+  for sound in sounds_of(tune) { list.add(sound.row(tune.settings.tempo)) }
   list
 }

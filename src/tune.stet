@@ -16,10 +16,23 @@ pub data Bar { place: Place, voices: List<List<Event>> }
 
 pub data Tune { settings: Settings, bars: List<Bar> }
 
+pub spec fn duration(events: [Event]) -> Int { events.sum(event => event.value.ticks()) }
+
 pub fn total_ticks(events: [Event]) -> Int { events.sum(event => event.value.ticks()) }
+
+pub spec fn longest(voices: [List<Event>]) -> Int {
+  claim every events in voices { duration(events) <= result }
+  claim result == 0 or any events in voices { duration(events) == result }
+  claim result >= 0
+
+  last = voices.last() else return 0
+  max(duration(last), longest(voices[..voices.size - 1]))
+}
 
 // A bar lasts as long as it's written, even if that's wrong, and its voices all start together.
 pub fn Bar.ticks(self) -> Int {
+  claim result == longest(@voices)
+
   @voices.map(events => total_ticks(events)).max() else panic("a tune has at least one voice")
 }
 
