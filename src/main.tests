@@ -1,6 +1,7 @@
 // These tests run the real main on a simulated machine.
 import server/scenarios { CommandResult, run_command, start_command }
 import ./pictures { on_staff }
+import ./typist { BarCount, type_tune }
 
 const waltz = """
   key: G
@@ -67,6 +68,17 @@ test "transpose draws a tune whose notes have all moved" with scenarios {
     moved = run_command("transpose waltz {options}")
     expect moved.exit_code == 0 and moved.stdout.contains("key: Bb major\n")
     expect run_command("notes", input: moved.stdout) == CommandResult { stdout }
+  })
+}
+
+test "notes and check print what the typist meant" (seed: u32, bars: BarCount) with scenarios {
+  typed = type_tune(seed, bars)
+  stdout = heading + typed.heard.map(sound => sound.columns(typed.tempo).join("\t") + "\n").join("")
+  stderr = typed.complaints
+  exit_code = if stderr.is_empty() { 0 } else { 1 }
+  with_tool(() => {
+    expect run_command("notes", input: typed.text) == CommandResult { exit_code, stdout, stderr }
+    expect run_command("check", input: typed.text) == CommandResult { exit_code, stderr }
   })
 }
 

@@ -1,0 +1,279 @@
+// Types a random tune in all the ways that README.md allows, and keeps what `notes` should print
+// for it. It imports none of the program, so that the two can't share a slip.
+import random
+import ./pages { Page, join_pages }
+import ./theory { Heard, clef_names, fraction_of, in_key, key_name, letter_at }
+
+pub type BarCount = Int where 1 <= it <= 8
+
+// `complaints` is what's said about the bars' lengths, if the text comes from standard input.
+pub data Typed { text: Text, heard: List<Heard>, tempo: Int, complaints: Text }
+
+// A note that the next one in its voice may be tied to. `sound` is its index in `heard`.
+data Held { page: Int, row: Int, column: Int, sound: Int }
+
+// A shape is 0 for a whole note, 1 for a half, and so on up to 6 for a 64th.
+data Stem { row: Int, column: Int, shape: Int }
+
+data Complaint { page: Int, column: Int, message: Text }
+
+// Times are in 256ths of a whole note.
+type Typist {
+  rng: random.Rng,
+  clef: Text,
+  sharps: Int,
+  voices: Int,
+  home_row: Int,
+  pages: List<Page> = [],
+  column: Int = 0,
+  bar: Int = 1,
+  bar_start: Int = 0,
+  clocks: [Int; 2] = [0, 0],
+  signs: Map<Int, Int> = Map(),
+  held: [Held?; 2] = [none, none],
+  heard: List<Heard> = [],
+}
+
+fn Typist.one_in(edit self, count: Int) -> Bool { @rng.below(count) == 0 }
+
+fn Typist.pick(edit self, words: Str) -> Text {
+  @rng.choice(words.words().list()) else panic("there are no words")
+}
+
+fn Typist.write(edit self, row: Int, column: Int, text: Str) {
+  @pages[@pages.size - 1].write(row, column, text)
+}
+
+fn Typist.move_on(edit self) { @column += @rng.between(7, 9) }
+
+// Most notes are on three rows, so that accidentals meet them.
+fn Typist.any_row(edit self) -> Int {
+  if @one_in(3) { @rng.between(-9, 17) } else { @home_row + @rng.below(3) }
+}
+
+fn length_of(shape: Int, dots: Int) -> Int { (256 >> shape) * [4, 6, 7][dots] / 4 }
+
+// Returns the rest's row. It's in both of two voices if that's the middle line.
+fn Typist.type_rest(edit self, voices: [Int], shape: Int, dots: Int) -> Int {
+  row = match voices {
+    _ if @voices == 1 => @rng.between(-2, 10)
+    [0] => @rng.between(5, 10)
+    [1] => @rng.between(-2, 3)
+    else => 4
+  }
+
+  @write(row, @column, "r{1 << shape}{".".repeat(dots)}")
+  for voice in voices {
+    @clocks[voice] += length_of(shape, dots)
+    @held[voice] = none
+  }
+
+  @move_on()
+  row
+}
+
+// Types a head with its accidental and dots, on a row that's lower than `under`, and returns the
+// row. The head is in all of `voices`, and may end a tie if that's just one.
+fn Typist.type_head(edit self, voices: [Int], shape: Int, under: Int = 18) -> Int {
+  var row = min(@any_row(), under - 1), sign: Int? = none, tied_to: Held? = none
+  if @one_in(3) { sign = @rng.between(-2, 2) }
+  if voices is [voice] and @held[voice] is some(held) and held.row < under and @one_in(3) {
+    tied_to = held
+    row = held.row
+    if sign is not none { sign = @heard[held.sound].alteration }
+  }
+
+  if sign is some(semitones) {
+    @signs[row] = semitones
+    text = @pick(["bb", "b", "n", "#", "x ##"][semitones + 2])
+    @write(row, @column - text.size, text)
+  }
+
+  dots = if @one_in(3) { @rng.between(1, 2) } else { 0 }
+  @write(row, @column, @pick(if shape < 2 { "O o" } else { "@ *" }) + ".".repeat(dots))
+  length = length_of(shape, dots)
+  (letter, octave) = letter_at(@clef, row)
+  alteration = @signs.get(row) else in_key(@sharps, letter)
+  for voice in voices {
+    if tied_to is some(held) {
+      reach = if @one_in(2) and held.page == @pages.size - 1 { @column } else { held.column + 1 }
+      @pages[held.page].run_tie(row, held.column, reach)
+      @heard[held.sound].length += length
+    } else {
+      start = @bar_start + @clocks[voice]
+      @heard.push(Heard { voice: voice + 1, bar: @bar, start, length, letter, octave, alteration })
+    }
+
+    sound = tied_to?.sound else @heard.size - 1
+    held = Held { page: @pages.size - 1, row, column: @column + 1 + dots, sound }
+    @held[voice] = if voices.size == 1 { held } else { none }
+    @clocks[voice] += length
+  }
+
+  row
+}
+
+// Types a voice's stems, with beams between them that clear all of `rows`.
+fn Typist.type_stems(edit self, voice: Int, stems: [Stem], rows: [Int]) {
+  way = if @voices == 2 { 1 - 2 * voice } else { 1 - 2 * @rng.below(2) }
+  var furthest = -99, reach = @rng.between(1, 2)
+  for row in rows { furthest = max(furthest, row * way) }
+  for stem in stems { reach = max(reach, stem.shape - @rng.below(2)) }
+  tip = (furthest + reach) * way
+  covers_ends = @one_in(2)
+  for index, stem in stems {
+    if stem.shape == 0 {
+      if @voices == 2 { @write(stem.row + way, stem.column, ":") }
+      continue
+    }
+
+    for level in 0..(tip - stem.row).abs() {
+      row = tip - level * way
+      is_beam_row = level < stem.shape - 2
+      @write(row, stem.column, if is_beam_row and covers_ends { "=" } else { "|" })
+      if not is_beam_row { continue }
+      if stems.get(index + 1) is some(next) and level < next.shape - 2 {
+        @write(row, stem.column + 1, "=".repeat(next.column - stem.column - 1))
+      } else if index == 0 or level >= stems[index - 1].shape - 2 {
+        hook = @pick(`/ \ = ==`)
+        is_left = hook.starts_with("=") and @one_in(2)
+        @write(row, if is_left { stem.column - hook.size } else { stem.column + 1 }, hook)
+      }
+    }
+  }
+}
+
+// Types one head with a stem for each of `voices`, and returns its row.
+fn Typist.type_note(edit self, voices: [Int], under: Int = 18) -> Int {
+  shape = @rng.below(7)
+  row = @type_head(voices, shape, under)
+  for voice in voices {
+    @type_stems(voice, [Stem { row, column: @column, shape }], [row])
+  }
+
+  row
+}
+
+fn Typist.type_beamed_notes(edit self, voice: Int) {
+  var stems = List<Stem>(), rows = List<Int>()
+  for _ in 0..@rng.between(2, 4) {
+    if @one_in(4) {
+      rows.push(@type_rest([voice], @rng.between(3, 6), @rng.below(3)))
+    }
+
+    shape = @rng.between(3, 6)
+    row = @type_head([voice], shape)
+    stems.push(Stem { row, column: @column, shape })
+    rows.push(row)
+    @move_on()
+  }
+
+  @type_stems(voice, stems, rows)
+}
+
+fn Typist.type_figure(edit self) {
+  voice = @rng.below(@voices)
+  voices: List<Int> = if @voices == 2 and @one_in(5) { [0, 1] } else { [voice] }
+  match @rng.below(5) {
+    0 => _ = @type_rest(voices, @rng.below(7), @rng.below(3))
+    1 => @type_beamed_notes(voice)
+    2 if @voices == 2 => _ = @type_note([1], under: @type_note([0]))
+    else => _ = @type_note(voices)
+  }
+
+  @move_on()
+}
+
+// Types a bar that should have one of the `allowed` lengths, and returns what's wrong with it.
+fn Typist.type_bar(edit self, allowed: [Int]) -> List<Text> {
+  for _ in 0..@rng.between(if @bar == 1 { 1 } else { 0 }, 5) { @type_figure() }
+  for voice in 0..@voices {
+    if @one_in(2) { continue }
+    goal = allowed[@rng.below(allowed.size)]
+    for shape in 0..7 {
+      while @clocks[voice] + length_of(shape, 0) <= goal { _ = @type_rest([voice], shape, 0) }
+    }
+  }
+
+  longest = max(@clocks[0], @clocks[1])
+  var messages = List<Text>()
+  for voice in 0..@voices {
+    length = @clocks[voice]
+    if length == 0 { @held[voice] = none }
+    if allowed.has(length) or (length == 0 and longest > 0) { continue }
+    whose = if @voices == 2 { ", voice {voice + 1}" } else { "" }
+    wanted = allowed.map(fraction_of).join(" or ")
+    messages.push("bar {@bar}{whose} lasts {fraction_of(length)}, but should last {wanted}")
+  }
+
+  @bar += 1
+  @bar_start += longest
+  @clocks = [0, 0]
+  @signs.clear()
+  messages
+}
+
+// Returns the column of its right side.
+fn Typist.type_bar_line(edit self) -> Int {
+  line = @pick("| | ||")
+  for row in 0..9 { @write(row, @column, line) }
+  @column += line.size + 3
+  @column - 4
+}
+
+// `full` and `pickup` are lengths.
+fn Typist.type_bars(edit self, count: BarCount, full: Int, pickup: Int?) -> List<Complaint> {
+  var complaints = List<Complaint>(), corner = 0, starts_staff = true
+  for bar in 1..=count {
+    if starts_staff {
+      @pages.push(Page { has_ledger_lines: @one_in(2) })
+      @column = 0
+      corner = @type_bar_line()
+    }
+
+    allowed: List<Int> = match pickup {
+      some(short) if bar == 1 => [short]
+      some(short) if bar == count => [full, full - short]
+      else => [full]
+    }
+
+    start = @bar_start
+    for message in @type_bar(allowed) {
+      complaints.push(Complaint { page: @pages.size - 1, column: corner, message })
+    }
+
+    starts_staff = bar == count or @one_in(3)
+    if not starts_staff or @bar_start == start or @one_in(2) { corner = @type_bar_line() }
+  }
+
+  complaints
+}
+
+pub fn type_tune(seed: u32, bars: BarCount) -> Typed {
+  var rng = random.new(seed)
+  clef = clef_names[rng.below(4)]
+  (sharps, voices, tempo) = (rng.between(-7, 7), rng.between(1, 2), rng.between(1, 300))
+  (beats, unit, has_pickup) = (rng.between(2, 12), 1 << rng.between(1, 6), rng.below(3) == 0)
+  var settings: List<Text> = [
+    "clef: {clef}",
+    "key: {key_name(sharps, is_minor: rng.below(2) == 0)}",
+    "time: {beats}/{unit}",
+    "tempo: {tempo}",
+    "voices: {voices}",
+    if has_pickup { "pickup: 1/{unit}" } else { "% There's no pickup." },
+  ]
+
+  rng.shuffle(edit settings)
+  var typist = Typist { home_row: rng.between(-3, 9), rng, clef, sharps, voices }
+  pickup: Int? = if has_pickup { 256 / unit } else { none }
+  complaints = typist.type_bars(bars, beats * 256 / unit, pickup)
+  (text, top_lines) = join_pages(settings, typist.pages)
+  Typed {
+    text,
+    heard: typist.heard.sorted_by(sound => (sound.start, sound.voice)),
+    tempo,
+    complaints: complaints
+      .map(wrong => "<stdin>:{top_lines[wrong.page]}:{wrong.column + 1}: {wrong.message}\n")
+      .join(""),
+  }
+}
