@@ -1,4 +1,7 @@
+import ./comparison { music_of }
+import ./plain_reader { read_plainly }
 import ./samples { Sample }
+import ./typist { BarCount, type_tune }
 
 fn expect_redrawn(text: Str) { expect draw(read_tune(text)) == "{text}\n" }
 
@@ -7,6 +10,17 @@ test "a drawn tune reads back the same" (sample: Sample) {
   read = read_tune(draw(tune))
   expect read.settings == tune.settings
   expect read.bars.map(bar => bar.voices) == tune.bars.map(bar => bar.voices)
+}
+
+test "the plain reader finds the tune in its drawing" (sample: Sample) {
+  expect read_plainly(draw(sample.tune())) == music_of(sample.tune())
+}
+
+test "the plain reader finds the same tune as typed and as redrawn" (seed: u32, bars: BarCount) {
+  text = type_tune(seed, bars).text
+  tune = read_tune(text)
+  expect read_plainly(text) == music_of(tune)
+  expect read_plainly(draw(tune)) == music_of(tune)
 }
 
 const melody = """

@@ -65,15 +65,19 @@ fn seconds_of(time: Int, tempo: Int) -> Text {
   "{digits[..digits.size - 3]}.{digits[digits.size - 3..]}"
 }
 
+pub fn Heard.name(self) -> Text {
+  sign = if @alteration > 0 { "#".repeat(@alteration) } else { "b".repeat(-@alteration) }
+  "{@letter}{sign}{@octave}"
+}
+
 // Returns the columns of the sound's row in the note list.
 pub fn Heard.columns(self, tempo: Int) -> List<Text> {
-  sign = if @alteration > 0 { "#".repeat(@alteration) } else { "b".repeat(-@alteration) }
   [
     "{@voice}",
     "{@bar}",
     fraction_of(@start),
     fraction_of(@length),
-    "{@letter}{sign}{@octave}",
+    @name(),
     "{@midi()}",
     seconds_of(@start, tempo),
     seconds_of(@start + @length, tempo),
