@@ -1,5 +1,6 @@
-// Puts the program's tunes and the plain reader's in one form, so that they can be compared.
+// Compares the program's reader with the plain one.
 import ./plain_reader { PlainEvent, read_plainly }
+import ./reader { read_tune }
 import ./tune { Tune }
 
 pub fn music_of(tune: Tune) -> List<List<List<PlainEvent>>> {
@@ -9,4 +10,12 @@ pub fn music_of(tune: Tune) -> List<List<List<PlainEvent>>> {
     is_tied: event.note?.is_tied else false,
     is_beamed: event.note?.is_beamed else false,
   })))
+}
+
+// Expects both readers to refuse the text, or both to find the same music. Returns the tune if so.
+pub fn expect_same_reading(text: Str) -> Tune? {
+  tune: Tune? = (some(read_tune(text))) catch _ { none }
+  plain: List<List<List<PlainEvent>>>? = (some(read_plainly(text))) catch _ { none }
+  expect (text, tune.map(music_of)) == (text, plain)
+  tune
 }

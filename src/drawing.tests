@@ -1,4 +1,5 @@
-import ./comparison { music_of }
+import random
+import ./comparison { expect_same_reading, music_of }
 import ./plain_reader { read_plainly }
 import ./samples { Sample }
 import ./typist { BarCount, type_tune }
@@ -78,5 +79,44 @@ test "a damaged tune is refused, or else can be redrawn" (is_duet: Bool, edits: 
     text[Int(at) % text.size] = alphabet[Int(symbol) % alphabet.size]
     tune = read_tune(text.utf8_lossy()) catch _ { continue }
     expect read_tune(draw(tune)).is_same_music(tune)
+  }
+}
+
+// Makes one slip of the fingers, on or beside a mark, and below the first `kept` lines.
+fn slip(edit lines: [Text], kept: Int, edit rng: random.Rng) {
+  var marks = List<(Int, Int)>()
+  for index in kept..lines.size {
+    for column, symbol in lines[index].bytes {
+      if symbol is not ' ' | '-' { marks.push((index, column)) }
+    }
+  }
+
+  (row, at) = rng.choice(marks) else return
+  index = (row + rng.between(-1, 1)).clamp(kept, lines.size - 1)
+  column = max(at + rng.between(-2, 2), 0)
+  line = lines[index].pad_end(column + 1)
+  symbol = Char(rng.choice(`  --|||===~~@*Oo..:#bnxr1468/\%Q`.bytes) else ' ')
+  lines[index] = match rng.below(16) {
+    0 => line[..column] + line[column + 1..]
+    1 => "{line[..column]}{symbol}{line[column..]}"
+    2 => rng.choice(["", "%\n{line}", "\n{line}", "{line}\n{line}"]) else ""
+    else => "{line[..column]}{symbol}{line[column + 1..]}"
+  }
+}
+
+type FewBars = Int where 1 <= it <= 3
+
+test "a damaged tune is read or refused just as the plain reader does" (seed: u32, bars: FewBars) {
+  var rng = random.new(seed)
+  typed = type_tune(seed, bars).text
+  for _ in 0..20 {
+    var text = copy typed
+    for _ in 0..3 {
+      var lines = text.lines().map(line => "{line}")
+      slip(edit lines, 6, edit rng)
+      text = lines.join("\n")
+      tune = expect_same_reading(text) else break
+      expect read_plainly(draw(tune)) == music_of(tune)
+    }
   }
 }
