@@ -41,10 +41,10 @@ fn corner(staff: Staff, bar_line: Int?) -> Place {
 
 // Says whether a beam joins a mark to the first note among those that follow it.
 fn is_beamed(staff: Staff, mark: Mark, following: [Mark]) -> Bool {
-  columns = mark.head?.stem?.beamed_to else return false
-  if columns.is_empty() { return false }
+  ends = mark.head?.stem?.beamed_to else return false
+  if ends.is_empty() { return false }
   if following.first_where(other => other.head is not none) is some(next) {
-    if next.value.shape.flags > 0 and columns.all(column => column == next.cell.column) {
+    if next.head?.stem is some(stem) and ends.all(end => stem.covers(next.cell, end)) {
       return true
     }
   }

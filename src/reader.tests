@@ -90,6 +90,17 @@ test "a beam can't join the two voices" {
     == "6:3: a beam has to lead to the next note of its voice and bar"
 }
 
+test "a beam can't end on the other voice's stem, even in the column of its own next note" {
+  staff = on_staff([`     |\`, `     |`, `     @`, `     @`, `|====|`, `|    |`, `@`])
+  expect problem_in("voices: 2\n{staff}")
+    == "8:3: a beam has to lead to the next note of its voice and bar"
+}
+
+test "a lone voice's beam may join a stem that goes up to one that goes down" {
+  tune = read_tune(on_staff(["    @", "    |", "|===|", "|", "@"]))
+  expect tune.bars[0].voices[0].map(event => event.note?.is_beamed else false) == [true, false]
+}
+
 test "notes that can't be placed are refused" {
   expect problem_in(on_staff([" "])) == "1:1: there are no bars"
   expect problem_in(on_staff(["O", "", "O"])).starts_with("3:3: a voice can only have one note")

@@ -12,9 +12,13 @@ pub fn Direction.of_voice(voice: Int) -> Direction {
     else panic("there are two voices")
 }
 
-// `flags` counts beams too, and `beamed_to` has the columns of the stems that they join on the
-// right.
-pub data Stem { direction: Direction, flags: Int, beamed_to: List<Int> }
+// `flags` counts beams too, and `beamed_to` has the cells where they meet stems on the right.
+pub data Stem { direction: Direction, length: Int, flags: Int, beamed_to: List<Cell> }
+
+// Says whether this stem, which begins at `head`, runs through `cell`.
+pub fn Stem.covers(self, head: Cell, cell: Cell) -> Bool {
+  cell.column == head.column and 1 <= (cell.position - head.position) * @direction.rows <= @length
+}
 
 // A beam that joins no second stem may be this long. A longer one has probably missed its stem.
 const longest_stub = 2
@@ -39,9 +43,8 @@ fn stem_cells(staff: Staff, head: Cell, direction: Direction) -> List<Cell> {
   cells
 }
 
-// Reads the beam that leaves a stem's cell to one side, and returns the column of the stem it
-// joins.
-fn follow_beam(edit staff: Staff, stems: Set<Cell>, from: Cell, side: Int) -> Int? {
+// Reads the beam that leaves a stem's cell to one side, and returns where it meets a stem.
+fn follow_beam(edit staff: Staff, stems: Set<Cell>, from: Cell, side: Int) -> Cell? {
   var cell = from.right(side), length = 0
   while staff.at(cell) == '=' and not stems.has(cell) {
     staff.mark_read(cell)
@@ -49,7 +52,7 @@ fn follow_beam(edit staff: Staff, stems: Set<Cell>, from: Cell, side: Int) -> In
     length += 1
   }
 
-  if length > 0 and stems.has(cell) { return cell.column }
+  if length > 0 and stems.has(cell) { return cell }
   if length > longest_stub {
     fail staff.place(cell.right(-side)).problem("this beam doesn't reach a stem")
   }
@@ -58,7 +61,7 @@ fn follow_beam(edit staff: Staff, stems: Set<Cell>, from: Cell, side: Int) -> In
 }
 
 fn read_stem(edit staff: Staff, stems: Set<Cell>, cells: [Cell], direction: Direction) -> Stem {
-  var stem = Stem { direction, flags: 0, beamed_to: [] }
+  var stem = Stem { direction, length: cells.size, flags: 0, beamed_to: [] }
   for cell in cells {
     staff.mark_read(cell)
     has_flag = staff.at(cell.right(1)) is '\\' | '/'
@@ -66,7 +69,7 @@ fn read_stem(edit staff: Staff, stems: Set<Cell>, cells: [Cell], direction: Dire
     if has_flag or [-1, 0, 1].any(side => staff.at(cell.right(side)) == '=') { stem.flags += 1 }
 
     _ = follow_beam(edit staff, stems, cell, -1)
-    if follow_beam(edit staff, stems, cell, 1) is some(column) { stem.beamed_to.push(column) }
+    if follow_beam(edit staff, stems, cell, 1) is some(end) { stem.beamed_to.push(end) }
   }
 
   stem
