@@ -30,6 +30,8 @@ SPEC.md gives no notation, so the whole of it is our choice. These choices matte
 - A tie has to end on the next thing in its voice, on the same row. An accidental there has to agree
   with the first note, and then holds for its bar like any other.
 - A beam joins neighboring notes of one voice and bar, and may pass over rests.
+- A mark that only repeats what's there is accepted, and changes nothing: a needless accidental, a
+  second flag or stub on one row of a stem, or a colon in a tune that has one voice.
 - A bar lasts as long as its longer voice, even if that's wrong, and both voices start it together.
 - One voice may be left out of a bar. A bar with nothing in it is flagged.
 - `r1` always lasts a whole note, so a silent bar of 3/4 is `r2.`.
