@@ -10,8 +10,13 @@ pub data Head { sign: Alteration?, stem: Stem?, is_tied: Bool }
 // colon points, or the side of the middle line that a rest is on.
 pub data Mark { cell: Cell, value: Value, direction: Direction?, head: Head? }
 
-// Both lists run from left to right, and a bar line is its column.
+// A bar line is its column.
 pub data Marks { marks: List<Mark>, bar_lines: List<Int> }
+
+// Says that both lists run from left to right.
+pub spec fn Marks.are_in_order(self) -> Bool {
+  @marks.sorted((a, b) => a.cell.column < b.cell.column) and @bar_lines.sorted((a, b) => a < b)
+}
 
 // Reads the characters from `cell` rightward for as long as they're wanted, and moves past them.
 fn read_run(edit staff: Staff, edit cell: Cell, is_wanted: fn(u8) -> Bool) -> Text {
@@ -131,6 +136,8 @@ fn read_notes(edit staff: Staff, cell: Cell, stems: [Stem]) -> List<Mark> {
 
 // Stems are drawn with the same character, so they have to be read first.
 fn read_bar_lines(edit staff: Staff) -> List<Int> {
+  claim result.sorted((a, b) => a < b)
+
   var columns = List<Int>()
   for top in staff.unread(symbol => symbol == '|') {
     if top.position != top_line { continue }
@@ -154,6 +161,8 @@ table why_stray(symbol: u8) -> Str {
 }
 
 pub fn read_marks(take staff: Staff) -> Marks {
+  claim if succeeds { result.are_in_order() }
+
   var marks = List<Mark>()
   for cell in staff.unread(symbol => symbol == 'r') { marks.push(read_rest(edit staff, cell)) }
 

@@ -1,6 +1,6 @@
 // Turns a text into a tune: groups the marks into bars and voices, and works out each note's pitch.
 import ./accidentals { pitches_in_bar }
-import ./marks { Mark, read_marks }
+import ./marks { Mark, Marks, read_marks }
 import ./pitch { Pitch }
 import ./problem { Place, Problem }
 import ./settings { Settings, Voices, read_settings }
@@ -9,11 +9,63 @@ import ./tune { Bar, Event, Note, Tune }
 
 data WrittenBar { place: Place, marks: List<Mark> }
 
+spec fn is_undivided(bar: WrittenBar, bar_lines: [Int]) -> Bool {
+  every line in bar_lines {
+    (every mark in bar.marks { mark.cell.column < line })
+      or (every mark in bar.marks { mark.cell.column > line })
+  }
+}
+
+spec fn are_divided(first: [Mark], second: [Mark], bar_lines: [Int]) -> Bool {
+  any line in bar_lines {
+    (every mark in first { mark.cell.column < line })
+      and (every mark in second { mark.cell.column > line })
+  }
+}
+
 // The end of a staff ends a bar too. Bar lines that touch are a double bar, with no bar between.
-fn split_into_bars(staff: Staff) -> List<WrittenBar> {
-  found = read_marks(staff)
+fn split_into_bars(staff: Staff, found: Marks) -> List<WrittenBar> {
+  proved require found.are_in_order()
+
+  // Each note and rest is in just one bar, and they stay in order.
+  claim if succeeds { result.flat_map(bar => bar.marks) == found.marks }
+
+  // No bar reaches over a bar line, and only a bar line begins a new one.
+  claim if succeeds {
+    every bar in result { is_undivided(bar, found.bar_lines) }
+  }
+
+  claim if succeeds {
+    every index in 1..result.size {
+      are_divided(result[index - 1].marks, result[index].marks, found.bar_lines)
+    }
+  }
+
   var bars = List<WrittenBar>(), remaining: [Mark] = found.marks, left: Int? = none
-  for right in found.bar_lines {
+  for done, right in found.bar_lines {
+    invariant remaining.size <= found.marks.size
+      and remaining == found.marks[found.marks.size - remaining.size..]
+    invariant bars.flat_map(bar => bar.marks) + remaining == found.marks
+    invariant every later in 0..remaining.size {
+      every earlier in 0..later {
+        remaining[earlier].cell.column <= remaining[later].cell.column
+      }
+    }
+
+    invariant every index in 0..done {
+      every mark in remaining { mark.cell.column > found.bar_lines[index] }
+    }
+
+    invariant every bar in bars { is_undivided(bar, found.bar_lines) }
+    invariant bars.size == 0
+      or (done > 0 and every mark in bars[bars.size - 1].marks {
+        mark.cell.column < found.bar_lines[done - 1]
+      })
+
+    invariant every index in 1..bars.size {
+      are_divided(bars[index - 1].marks, bars[index].marks, found.bar_lines)
+    }
+
     count = remaining.partition_point(mark => mark.cell.column < right)
     if remaining.get(count) is some(mark) and mark.cell.column == right {
       fail staff.place(mark.cell).problem("this is in a bar line's column, so it's in neither bar")
@@ -129,7 +181,7 @@ pub fn read_tune(text: Str) -> Tune {
   (settings, first_row) = read_settings(lines)
   var bars = List<Bar>(), ties: List<Tie?> = List.filled(settings.voices, none)
   for staff in find_staves(lines, first_row) {
-    for written in split_into_bars(staff) {
+    for written in split_into_bars(staff, read_marks(staff)) {
       bars.push(read_bar(staff, written, settings, edit ties))
     }
   }
