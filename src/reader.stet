@@ -5,7 +5,7 @@ import ./pitch { Pitch }
 import ./problem { Place, Problem }
 import ./settings { Settings, Voices, read_settings }
 import ./staff { Cell, Staff, find_staves, top_line }
-import ./tune { Bar, Event, Note, Tune }
+import ./tune { Bar, Event, Note, Tune, held_after, held_before }
 
 data WrittenBar { place: Place, marks: List<Mark> }
 
@@ -124,12 +124,56 @@ fn Tie.finish(self, mark: Mark, untied: Pitch?) -> Pitch {
   @pitch
 }
 
+spec fn suits(pitch: Pitch?, mark: Mark) -> Bool {
+  head = mark.head else return pitch is none
+  pitch is some(sounded) and sounded.alteration == (head.sign else sounded.alteration)
+}
+
+// Says that an event is what a mark shows. A note has the pitch that's `held` by a tie, if any.
+spec fn is_event_of(event: Event, mark: Mark, untied: Pitch?, held: Pitch?) -> Bool {
+  if event.value != mark.value { return false }
+  head = mark.head else return event.note is none and held is none
+  note = event.note else return false
+  note.is_tied == head.is_tied
+    and note.pitch == (held else untied)
+    and note.pitch.step == untied?.step
+    and note.pitch.alteration == (head.sign else note.pitch.alteration)
+}
+
 // `pitches` has what each of the voice's marks would sound with no ties.
 fn read_voice(staff: Staff, marks: [Mark], pitches: [Pitch?], edit tie: Tie?) -> List<Event> {
+  proved require pitches.size == marks.size
+    and every index in 0..marks.size { suits(pitches[index], marks[index]) }
+
+  claim if succeeds {
+    result.size == marks.size and every index in 0..marks.size {
+      is_event_of(
+        result[index],
+        marks[index],
+        pitches[index],
+        held_before((old tie)?.pitch, result, index),
+      )
+    }
+  }
+
+  claim if succeeds {
+    tie?.pitch == held_after(result) and (marks.size > 0 or (old tie) is none)
+  }
+
   if marks.is_empty() and tie is some(open) { fail open.unfinished() }
 
   var events = List<Event>()
   for index, mark in marks {
+    invariant events.size == index and tie?.pitch == held_before((old tie)?.pitch, events, index)
+    invariant every done in 0..index {
+      is_event_of(
+        events[done],
+        marks[done],
+        pitches[done],
+        held_before((old tie)?.pitch, events, done),
+      )
+    }
+
     place = staff.place(mark.cell)
     if index > 0 and marks[index - 1].cell.column == mark.cell.column {
       fail place.problem("a voice can only have one note or rest in a column (see \"voices: 2\")")
@@ -158,19 +202,116 @@ fn is_in_voice(staff: Staff, mark: Mark, voice: Int, voices: Voices) -> Bool {
   fail staff.place(mark.cell).problem("put a ':' above this whole note for voice 1, or below for 2")
 }
 
+// Of two voices, the first has what points up and the second what points down.
+spec fn belongs(mark: Mark, voice: Int, voices: Int) -> Bool {
+  voices == 1 or match mark.direction {
+    some(:up) => voice == 0
+    some(:down) => voice == 1
+    none => mark.head is none
+  }
+}
+
+spec fn count_in_voice(marks: [Mark], voice: Int, voices: Int) -> Int {
+  marks.count(mark => belongs(mark, voice, voices))
+}
+
+// Says that a voice has an event for each of its marks, in order, and no others.
+spec fn is_voice_of(
+  events: [Event],
+  marks: [Mark],
+  pitches: [Pitch?],
+  voice: Int,
+  voices: Int,
+  held: Pitch?,
+) -> Bool {
+  pitches.size == marks.size
+    and events.size == count_in_voice(marks, voice, voices)
+    and every index in 0..marks.size {
+      if belongs(marks[index], voice, voices) {
+        at = count_in_voice(marks[..index], voice, voices)
+        events.get(at) is some(event)
+          and is_event_of(event, marks[index], pitches[index], held_before(held, events, at))
+      }
+    }
+}
+
+// `pitches` has what each of the bar's marks would sound with no ties.
+fn pick_voice(
+  staff: Staff,
+  marks: [Mark],
+  pitches: [Pitch?],
+  voice: Int,
+  voices: Voices,
+  edit tie: Tie?,
+) -> List<Event> {
+  proved require 0 <= voice < voices
+  proved require pitches.size == marks.size
+    and every index in 0..marks.size { suits(pitches[index], marks[index]) }
+
+  claim if succeeds {
+    is_voice_of(result, marks, pitches, voice, voices, (old tie)?.pitch)
+  }
+
+  claim if succeeds {
+    tie?.pitch == held_after(result) and (result.size > 0 or (old tie) is none)
+  }
+
+  claim if succeeds {
+    every mark in marks { belongs(mark, 0, voices) or belongs(mark, 1, voices) }
+  }
+
+  var own_marks = List<Mark>(), own_pitches = List<Pitch?>()
+  for index, mark in marks {
+    invariant own_marks.size == own_pitches.size
+      and own_marks.size == count_in_voice(marks[..index], voice, voices)
+    invariant every at in 0..own_marks.size { suits(own_pitches[at], own_marks[at]) }
+    invariant every done in 0..index {
+      if belongs(marks[done], voice, voices) {
+        at = count_in_voice(marks[..done], voice, voices)
+        0 <= at < own_marks.size
+          and own_marks[at] == marks[done]
+          and own_pitches[at] == pitches[done]
+      }
+    }
+
+    if not is_in_voice(staff, mark, voice, voices) { continue }
+    own_marks.push(mark)
+    own_pitches.push(pitches[index])
+  }
+
+  read_voice(staff, own_marks, own_pitches, edit tie)
+}
+
 // `ties` has each voice's open tie.
 fn read_bar(staff: Staff, written: WrittenBar, settings: Settings, edit ties: [Tie?]) -> Bar {
+  proved require ties.size == settings.voices
+
+  // Each voice has just its own notes and rests, with the lengths and pitches that they're given.
+  spec untied = pitches_in_bar(written.marks, settings.clef, settings.key)
+  claim if succeeds {
+    result.voices.size == settings.voices and every voice in 0..settings.voices {
+      is_voice_of(
+        result.voices[voice],
+        written.marks,
+        untied,
+        voice,
+        settings.voices,
+        (old ties)[voice]?.pitch,
+      ) and ties[voice]?.pitch == held_after(result.voices[voice])
+    }
+  }
+
+  // No note or rest is left out of both voices.
+  claim if succeeds {
+    every mark in written.marks {
+      belongs(mark, 0, settings.voices) or belongs(mark, 1, settings.voices)
+    }
+  }
+
   pitches = pitches_in_bar(written.marks, settings.clef, settings.key)
   var voices = List<List<Event>>()
   for voice, edit tie in ties {
-    var own_marks = List<Mark>(), own_pitches = List<Pitch?>()
-    for index, mark in written.marks {
-      if not is_in_voice(staff, mark, voice, settings.voices) { continue }
-      own_marks.push(mark)
-      own_pitches.push(pitches[index])
-    }
-
-    voices.push(read_voice(staff, own_marks, own_pitches, edit tie))
+    voices.push(pick_voice(staff, written.marks, pitches, voice, settings.voices, edit tie))
   }
 
   Bar { place: written.place, voices }

@@ -16,6 +16,17 @@ pub data Bar { place: Place, voices: List<List<Event>> }
 
 pub data Tune { settings: Settings, bars: List<Bar> }
 
+// The pitch that a voice is tied on to, after these events.
+pub spec fn held_after(events: [Event]) -> Pitch? {
+  last = events.last() else return none
+  if last.note is some(note) and note.is_tied { note.pitch } else { none }
+}
+
+// The same, before one of a bar's events. `held` is what was tied over from the bar before.
+pub spec fn held_before(held: Pitch?, events: [Event], at: Int) -> Pitch? {
+  if 0 < at <= events.size { held_after(events[..at]) } else { held }
+}
+
 pub spec fn duration(events: [Event]) -> Int { events.sum(event => event.value.ticks()) }
 
 pub fn total_ticks(events: [Event]) -> Int { events.sum(event => event.value.ticks()) }
