@@ -5,7 +5,9 @@ import ./pitch { Pitch }
 import ./problem { Place, Problem }
 import ./settings { Settings, Voices, read_settings }
 import ./staff { Cell, Staff, find_staves, top_line }
-import ./tune { Bar, Event, Note, Tune, held_after, held_before }
+import ./tune {
+  Bar, Event, Note, Tune, are_well_formed, continues_ties, held_after, held_after_bars, held_before,
+}
 
 data WrittenBar { place: Place, marks: List<Mark> }
 
@@ -157,7 +159,7 @@ fn read_voice(staff: Staff, marks: [Mark], pitches: [Pitch?], edit tie: Tie?) ->
   }
 
   claim if succeeds {
-    tie?.pitch == held_after(result) and (marks.size > 0 or (old tie) is none)
+    continues_ties((old tie)?.pitch, result) and tie?.pitch == held_after(result)
   }
 
   if marks.is_empty() and tie is some(open) { fail open.unfinished() }
@@ -253,7 +255,7 @@ fn pick_voice(
   }
 
   claim if succeeds {
-    tie?.pitch == held_after(result) and (result.size > 0 or (old tie) is none)
+    continues_ties((old tie)?.pitch, result) and tie?.pitch == held_after(result)
   }
 
   claim if succeeds {
@@ -301,6 +303,12 @@ fn read_bar(staff: Staff, written: WrittenBar, settings: Settings, edit ties: [T
     }
   }
 
+  claim if succeeds {
+    every voice in 0..settings.voices {
+      continues_ties((old ties)[voice]?.pitch, result.voices[voice])
+    }
+  }
+
   // No note or rest is left out of both voices.
   claim if succeeds {
     every mark in written.marks {
@@ -318,11 +326,27 @@ fn read_bar(staff: Staff, written: WrittenBar, settings: Settings, edit ties: [T
 }
 
 pub fn read_tune(text: Str) -> Tune {
+  // Joining tied notes can't hide a pitch, or run off the end of the tune.
+  claim if succeeds { are_well_formed(result.bars, result.settings.voices) }
+  claim if succeeds {
+    every voice in 0..result.settings.voices { held_after_bars(result.bars, voice) is none }
+  }
+
   lines = text.lines()
   (settings, first_row) = read_settings(lines)
   var bars = List<Bar>(), ties: List<Tie?> = List.filled(settings.voices, none)
   for staff in find_staves(lines, first_row) {
+    invariant ties.size == settings.voices and are_well_formed(bars, settings.voices)
+    invariant every voice in 0..settings.voices {
+      ties[voice]?.pitch == held_after_bars(bars, voice)
+    }
+
     for written in split_into_bars(staff, read_marks(staff)) {
+      invariant ties.size == settings.voices and are_well_formed(bars, settings.voices)
+      invariant every voice in 0..settings.voices {
+        ties[voice]?.pitch == held_after_bars(bars, voice)
+      }
+
       bars.push(read_bar(staff, written, settings, edit ties))
     }
   }

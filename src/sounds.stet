@@ -1,15 +1,13 @@
 // Works out when each note of a tune sounds, and writes the list.
 import ./pitch { Pitch }
 import ./rhythm { Count, fraction, seconds }
-import ./tune { Bar, Event, Tune, duration, longest }
+import ./tune { Bar, Event, Tune, duration, events_of, longest }
 
 // Voices and bars count from 1, and times are in ticks.
 pub data Sound { voice: Int, bar: Int, start: Int, length: Int, pitch: Pitch }
 
 // What one written note would sound by itself.
 data TimedNote { sound: Sound, is_tied: Bool }
-
-spec fn events_of(bar: Bar, voice: Int) -> [Event] { bar.voices.get(voice) else [] }
 
 spec fn notes_in(events: [Event]) -> Int { events.count(event => event.note is not none) }
 

@@ -27,6 +27,30 @@ pub spec fn held_before(held: Pitch?, events: [Event], at: Int) -> Pitch? {
   if 0 < at <= events.size { held_after(events[..at]) } else { held }
 }
 
+// Says that whatever follows a tied note is a note of the same pitch.
+pub spec fn continues_ties(held: Pitch?, events: [Event]) -> Bool {
+  (held is none or events.size > 0) and every at in 0..events.size {
+    held_before(held, events, at) is none or events[at].note?.pitch == held_before(held, events, at)
+  }
+}
+
+pub spec fn events_of(bar: Bar, voice: Int) -> [Event] { bar.voices.get(voice) else [] }
+
+// The pitch that a voice is tied on to, after these bars.
+pub spec fn held_after_bars(bars: [Bar], voice: Int) -> Pitch? {
+  last = bars.last() else return none
+  held_after(events_of(last, voice))
+}
+
+// Says that each bar has all the voices, and that ties join equal pitches, even over a bar line.
+pub spec fn are_well_formed(bars: [Bar], voices: Int) -> Bool {
+  every index in 0..bars.size {
+    bars[index].voices.size == voices and every voice in 0..voices {
+      continues_ties(held_after_bars(bars[..index], voice), events_of(bars[index], voice))
+    }
+  }
+}
+
 pub spec fn duration(events: [Event]) -> Int { events.sum(event => event.value.ticks()) }
 
 pub fn total_ticks(events: [Event]) -> Int { events.sum(event => event.value.ticks()) }
