@@ -100,9 +100,15 @@ pub fn Key.alteration_at(self, step: Int) -> Alteration {
   (@fifths + 5 - letter_of(step).fifths).floor_div(7)
 }
 
-fn Key.tonic_name(self) -> Text {
+// Returns the note that the key is named for, in no particular octave.
+pub fn Key.tonic(self) -> Pitch {
   step = 4 * (@fifths + @mode.tonic_fifths)  // A fifth is four steps.
-  "{letter_of(step).symbol}{suffix(@alteration_at(step))}"
+  Pitch { step, alteration: @alteration_at(step) }
+}
+
+fn Key.tonic_name(self) -> Text {
+  tonic = @tonic()
+  "{letter_of(tonic.step).symbol}{suffix(tonic.alteration)}"
 }
 
 pub fn Key.name(self) -> Text { "{@tonic_name()} {@mode.name}" }

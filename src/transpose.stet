@@ -6,8 +6,15 @@ import ./tune { Bar, Event, Note, Tune }
 // Any more would take every note out of MIDI's range.
 pub type Semitones = Int where -127 <= it <= 127
 
+// Says that the move takes one key's tonic to the other's, in some octave, and keeps the mode.
+spec fn moves_tonic(from: Key, semitones: Int, to: Key) -> Bool {
+  from.mode == to.mode and (from.tonic().midi() + semitones - to.tonic().midi()) % 12 == 0
+}
+
 // A fifth is seven semitones, and octaves make no difference to a key.
 fn leads_to(from: Key, semitones: Semitones, to: Key) -> Bool {
+  claim result == moves_tonic(from, semitones, to)
+
   from.mode == to.mode and (7 * (to.fifths - from.fifths) - semitones) % 12 == 0
 }
 
@@ -110,7 +117,19 @@ fn transposed(tune: Tune, semitones: Semitones, key: Key) -> Tune {
 // The new key doesn't go with the tune's mode, or with the number of semitones.
 pub data Mismatch { message: Text }
 
+spec fn stays_in_range(tune: Tune, semitones: Int) -> Bool {
+  every bar in tune.bars {
+    every events in bar.voices {
+      every event in events {
+        if event.note is some(note) { 0 <= note.pitch.midi() + semitones <= 127 }
+      }
+    }
+  }
+}
+
 fn check_range(tune: Tune) {
+  claim succeeds == stays_in_range(tune, 0)
+
   for index, bar in tune.bars {
     for events in bar.voices {
       for event in events {
@@ -128,10 +147,25 @@ fn check_range(tune: Tune) {
 pub fn transpose(tune: Tune, asked_semitones: Semitones?, asked_key: Key?) -> Tune {
   // The tune moves as far as was asked, and only its key setting changes.
   spec way_to_key = semitones_between(tune.settings.key, asked_key else tune.settings.key)
-  claim if succeeds { is_moved_tune(tune, result, asked_semitones else way_to_key) }
+  spec distance = asked_semitones else way_to_key
+  claim if succeeds { is_moved_tune(tune, result, distance) }
   claim if succeeds {
     result.settings == Settings { ..tune.settings, key: asked_key else result.settings.key }
   }
+
+  // The key moves with the notes.
+  claim if succeeds {
+    moves_tonic(tune.settings.key, distance, result.settings.key)
+  }
+
+  // A move is only refused if it can't lead to the key that was asked for, or leaves MIDI's range.
+  claim succeeds
+    == (stays_in_range(tune, distance)
+      and (if asked_key is some(key) {
+        moves_tonic(tune.settings.key, distance, key)
+      } else {
+        true
+      }))
 
   from = tune.settings.key
   semitones = asked_semitones else semitones_between(from, asked_key else from)
