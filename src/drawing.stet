@@ -144,6 +144,11 @@ fn draw_staves(tune: Tune) -> Text {
 
 // Reads its own drawing back, so that a mistake in the layout can't change the music unnoticed.
 pub fn draw(tune: Tune) -> Text {
+  // This holds because of the check below, and keeps that from being dropped or loosened.
+  spec shown = read_tune(result)
+  claim shown.settings == tune.settings and shown.bars.size == tune.bars.size
+  claim every index in 0..tune.bars.size { shown.bars[index].voices == tune.bars[index].voices }
+
   text = draw_staves(tune)
   drawn = read_tune(text) catch problem { panic("the drawing can't be read: {problem.describe()}") }
   if not drawn.is_same_music(tune) { panic("the drawing doesn't show the tune") }

@@ -82,6 +82,33 @@ test "notes and check print what the typist meant" (seed: u32, bars: BarCount) w
   })
 }
 
+// The typist's rows leave this much room in MIDI's range.
+type SmallMove = Int where -22 <= it <= 22
+
+test "transpose moves what the typist meant, and flags the same bars" (
+  seed: u32,
+  bars: BarCount,
+  semitones: SmallMove,
+) with scenarios {
+  typed = type_tune(seed, bars)
+  with_tool(() => {
+    moved = run_command("transpose --by {semitones}", input: typed.text)
+    expect moved.stderr == typed.complaints
+    expect moved.exit_code == if typed.complaints.is_empty() { 0 } else { 1 }
+
+    listed = run_command("notes", input: moved.stdout)
+    expect listed.exit_code == moved.exit_code
+    rows = listed.stdout.lines()[1..].map(row => row.split('\t').map(cell => "{cell}"))
+    expect rows.size == typed.heard.size
+    for index, sound in typed.heard {
+      var expected = sound.columns(typed.tempo)
+      expected[4] = rows[index][4]  // The spelling has its own tests.
+      expected[5] = "{sound.midi() + semitones}"
+      expect rows[index] == expected
+    }
+  })
+}
+
 fn expect_refused(arguments: Str, message: Str) {
   expect run_command(arguments) == CommandResult { exit_code: 2, stderr: "{message}\n" }
 }
