@@ -45,28 +45,16 @@ fn split_into_bars(staff: Staff, found: Marks) -> List<WrittenBar> {
 
   var bars = List<WrittenBar>(), remaining: [Mark] = found.marks, left: Int? = none
   for done, right in found.bar_lines {
-    invariant remaining.size <= found.marks.size
-      and remaining == found.marks[found.marks.size - remaining.size..]
     invariant bars.flat_map(bar => bar.marks) + remaining == found.marks
-    invariant every later in 0..remaining.size {
-      every earlier in 0..later {
-        remaining[earlier].cell.column <= remaining[later].cell.column
-      }
-    }
 
     invariant every index in 0..done {
       every mark in remaining { mark.cell.column > found.bar_lines[index] }
     }
 
-    invariant every bar in bars { is_undivided(bar, found.bar_lines) }
     invariant bars.size == 0
       or (done > 0 and every mark in bars[bars.size - 1].marks {
         mark.cell.column < found.bar_lines[done - 1]
       })
-
-    invariant every index in 1..bars.size {
-      are_divided(bars[index - 1].marks, bars[index].marks, found.bar_lines)
-    }
 
     count = remaining.partition_point(mark => mark.cell.column < right)
     if remaining.get(count) is some(mark) and mark.cell.column == right {
@@ -167,14 +155,6 @@ fn read_voice(staff: Staff, marks: [Mark], pitches: [Pitch?], edit tie: Tie?) ->
   var events = List<Event>()
   for index, mark in marks {
     invariant events.size == index and tie?.pitch == held_before((old tie)?.pitch, events, index)
-    invariant every done in 0..index {
-      is_event_of(
-        events[done],
-        marks[done],
-        pitches[done],
-        held_before((old tie)?.pitch, events, done),
-      )
-    }
 
     place = staff.place(mark.cell)
     if index > 0 and marks[index - 1].cell.column == mark.cell.column {
@@ -266,7 +246,6 @@ fn pick_voice(
   for index, mark in marks {
     invariant own_marks.size == own_pitches.size
       and own_marks.size == count_in_voice(marks[..index], voice, voices)
-    invariant every at in 0..own_marks.size { suits(own_pitches[at], own_marks[at]) }
     invariant every done in 0..index {
       if belongs(marks[done], voice, voices) {
         at = count_in_voice(marks[..done], voice, voices)
@@ -342,11 +321,6 @@ pub fn read_tune(text: Str) -> Tune {
     }
 
     for written in split_into_bars(staff, read_marks(staff)) {
-      invariant ties.size == settings.voices and are_well_formed(bars, settings.voices)
-      invariant every voice in 0..settings.voices {
-        ties[voice]?.pitch == held_after_bars(bars, voice)
-      }
-
       bars.push(read_bar(staff, written, settings, edit ties))
     }
   }

@@ -58,22 +58,11 @@ fn timed_notes(tune: Tune, voice: Int) -> List<TimedNote> {
 
   var notes = List<TimedNote>(), bar_start = 0
   for index, bar in tune.bars {
-    invariant are_in_turn(notes)
-    invariant every note in notes {
-      note.sound.voice == voice + 1 and ends_by(note.sound, bar_start)
-    }
-
     invariant bar_start == length_of_bars(tune.bars[..index])
     invariant notes.size == notes_in_bars(tune.bars[..index], voice)
-    invariant every done in 0..index {
-      every at in 0..events_of(tune.bars[done], voice).size {
-        is_listed(notes, tune.bars, voice, done, at)
-      }
-    }
 
     var start = bar_start
     for next, event in bar.voices[voice] {
-      invariant are_in_turn(notes)
       invariant every note in notes { note.sound.voice == voice + 1 and ends_by(note.sound, start) }
       invariant start == bar_start + duration(bar.voices[voice][..next])
       invariant notes.size
