@@ -114,6 +114,7 @@ fn Tie.finish(self, mark: Mark, untied: Pitch?) -> Pitch {
   @pitch
 }
 
+// Says that a note has a pitch that agrees with its own accidental, and that a rest has none.
 spec fn suits(pitch: Pitch?, mark: Mark) -> Bool {
   head = mark.head else return pitch is none
   pitch is some(sounded) and sounded.alteration == (head.sign else sounded.alteration)

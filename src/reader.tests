@@ -63,6 +63,7 @@ test "a tie has to end on the same pitch" {
   rows: List<Str> = each(["O~"], ["O~ r1 O"], ["O~   ", "   O"], ["O~ !  ! O"])
   expect problem_in(on_staff(rows)).starts_with("1:3: the next thing in this note's voice")
   expect problem_in(on_staff(["O~ #O"])).starts_with("1:3: this note is tied to one whose")
+  expect problem_in(on_staff(["O~ ~O"])).starts_with("1:6: this '~' isn't part of a tie")
   expect problem_in(on_staff(["O ~O"])).starts_with("1:5: this '~' isn't part of a tie")
 }
 
@@ -94,7 +95,12 @@ test "a beam can't join the two voices" {
 }
 
 test "a beam can't end on the other voice's stem, even in the column of its own next note" {
-  staff = on_staff([`     |\`, `     |`, `     @`, `     @`, `|====|`, `|    |`, `@`])
+  staff = on_staff(
+    each(
+      [`     |\`, `     |`, `     @`, `     @`, `|====|`, `|    |`, `@`],
+      [`     @ `, `|====|`, `|`, `|    |\`, `|    |`, `|    @`, `@`],
+    )
+  )
   expect problem_in("voices: 2\n{staff}")
     == "8:3: a beam has to lead to the next note of its voice and bar"
 }
