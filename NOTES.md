@@ -23,9 +23,10 @@ SPEC.md gives no notation, so the whole of it is our choice. These choices matte
 7. No mark that I typed is silently ignored. If it can't be read, I'm told where it is.
 
 ## Other rules
-- The end of a staff ends its last bar, with or without a bar line. A tie may go on to the next staff.
-- A comment may be indented. Between two staves, comments only choose between gaps that have the same
-  number of blank lines, and a comment alone is enough of a gap.
+- The end of a staff ends its last bar, with or without a bar line. A tie may go on to the next
+  staff.
+- A comment may be indented. Between two staves, comments only choose between gaps that have the
+  same number of blank lines, and a comment alone is enough of a gap.
 - Accidentals apply from left to right on the page, whatever the voices' timing.
 - A tie has to end on the next thing in its voice, on the same row. An accidental there has to agree
   with the first note, and then holds for its bar like any other.
@@ -39,7 +40,7 @@ SPEC.md gives no notation, so the whole of it is our choice. These choices matte
 - A tied sound is listed in the bar where it starts. Sounds that start together are listed by voice.
 - A time that's halfway between two milliseconds goes to the even one.
 - Pitches have to be in MIDI's range, C-1 to G9, before and after transposing. A tempo or a number
-  of beats is at most a billion.
+  of beats is at most a billion, and `--by` is at most 127 either way.
 - `--by` chooses a key of at most five flats or six sharps, but keeps the key for whole octaves.
   `--to` goes up if both ways are six semitones. Given together, they have to agree, and neither
   changes major to minor.

@@ -70,10 +70,10 @@ above and below its lines.
 | `tempo:` | quarter notes a minute | `120` |
 | `voices:` | `1` or `2` | `1` |
 
-A staff is five lines of `-` from the left margin, with a row for each space between them. Rows above
-and below go on in the same way, and their ledger lines are optional. Leave blank lines between
-staves: more of them in a row than either staff has among its own rows. Columns only give the
-order of the notes, so space them as you like.
+A staff is five lines of `-` from the left margin, with a row for each space between them. Rows
+above and below go on in the same way, and their ledger lines are optional. Leave blank lines
+between staves: more of them in a row than either staff has among its own rows. Columns only give
+the order of the notes, so space them as you like.
 
 | Mark | How to type it |
 |-|-|
@@ -93,20 +93,46 @@ below it is in voice 2, and one on it is in both. [NOTES.md](NOTES.md) has the f
 
 ## What's proved, and what's tested
 
-Proved, for every call that returns:
-- A note takes the latest accidental at its staff position in its bar, or else the key's, before ties
-  are applied. Keys follow the order of sharps and flats.
-- Dots give exact lengths. Each chain of tied notes becomes one sound, whose length is the sum of
-  theirs.
+The proofs begin with the notes, rests and bar lines that were found on a staff, and end with the
+rows of the note list, or with the transposed tune. They cover every call that returns.
+
+**Proved, of reading:**
+- On a staff that isn't refused, each note and rest goes into one bar, the one between its bar
+  lines. In a bar, each voice gets just its own, in order and with their lengths, and none is left
+  out.
+- The clefs put G4, F3 and middle C on their lines, and each row is the next white key. MIDI numbers
+  count the piano's keys from middle C, which is 60. Keys follow the order of sharps and flats.
+- A note takes the latest accidental at its staff position in its bar, or else the key's, unless it
+  ends a tie. Then it has the pitch of the note that it's tied to. No tie is left open.
+
+**Proved, of a tune that has been read:**
+- Dots and time signatures give exact lengths.
+- Each chain of tied notes becomes one sound, whose length is the sum of theirs, and each other note
+  is a sound by itself. The list has one row for each sound and no others, in order of their starts.
+- A sound has the voice, bar and pitch of its first note. It starts after the earlier bars, and its
+  voice's earlier notes and rests in that bar. No voice has two sounds at once.
+- A time is turned into the nearest millisecond.
 - A voice's bar is picked for flagging if its length is wrong, and only then.
-- A transposition that isn't refused moves every MIDI number by the same semitones, and leaves
-  lengths, rests, ties, beams, bars and voices as they were.
+- Transposing moves every MIDI number by the same semitones, takes the key's tonic along, and leaves
+  lengths, rests, ties, beams, bars and voices as they were. A move is refused if it leaves MIDI's
+  range or can't lead to the key that was asked for, and only then.
 
-Checked on every run of `transpose`: the drawing is read back, and the program stops with no output
-unless it's the transposed tune.
+**Checked on every run:** a character of a staff that wasn't read as part of a mark is refused,
+unless it's a space or a dash. `transpose` reads its drawing back, and stops with no output unless
+it's the transposed tune.
 
-Only tested: finding the marks in the text, sorting them into bars and voices, carrying a tie's
-pitch to its second note, each clef's rows, MIDI numbers and note names, a time signature's length,
-start times, how transposed notes are spelled, which moves are refused, and all that's printed. The
-tests include a separate model on generated tunes, damaged input, and a tune of 4,000 dense bars
-through the built program.
+**Only tested:**
+- Reading the settings, finding the staves, and finding each mark's row, length, direction,
+  accidental, tie and beams. So it's only tested that no mark is ignored, that a valid text is
+  accepted, and that a refusal names the right place.
+- That every bar of every staff reaches the tune, under the tune's clef and key, and that an empty
+  bar is kept.
+- The text in a row of the list: the order of its columns, note names, fractions and seconds.
+- How transposed notes and keys are spelled, and that every tune can be drawn.
+- The command line, messages, exit codes, and writing the output.
+
+The tests have two models that share no code with the program. A typist (src/typist.tests) types
+random tunes in every clef and key, and says exactly what should be printed for them. A plain second
+reader (src/plain_reader.tests) has to agree with the program on typed, drawn and damaged tunes, and
+on each mark added to each cell of one tune. Both follow this page, so they can't show that the
+notation itself is what's wanted. A tune of 4,000 dense bars also goes through the built program.
