@@ -139,7 +139,12 @@ fn read_bar_lines(edit staff: Staff) -> List<Int> {
   claim result.sorted((a, b) => a < b)
 
   var columns = List<Int>()
-  for top in staff.unread(symbol => symbol == '|') {
+  strokes = staff.unread(symbol => symbol == '|')
+  for done, top in strokes {
+    // The columns stay in order because the cells come in order.
+    invariant columns.sorted((a, b) => a < b)
+    invariant done == strokes.size or every column in columns { column <= strokes[done].column }
+
     if top.position != top_line { continue }
     if every rows in 0..=top_line { staff.at(top.up(-rows)) == '|' } {
       for rows in 0..=top_line { staff.mark_read(top.up(-rows)) }

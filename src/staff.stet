@@ -35,6 +35,8 @@ pub fn Staff.is_read(self, cell: Cell) -> Bool { @read_cells.has(cell) }
 
 // Returns the unread cells that hold one of `symbols`, from left to right and then downward.
 pub fn Staff.unread(self, symbols: fn(u8) -> Bool) -> List<Cell> {
+  claim result.sorted((a, b) => a.column < b.column)
+
   var cells = List<Cell>()
   for index, row in @rows {
     for column, symbol in row {
