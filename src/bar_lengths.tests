@@ -30,3 +30,13 @@ test "each voice is measured by itself, unless it's left out" {
     "2:16: bar 4, voice 1 lasts 1/2, but should last 1",
   ]
 }
+
+test "after a pickup, a voice can't end short while the other fills the last bar" {
+  settings = "voices: 2\npickup: 1/4"
+  expect flagged(settings, ["r4 ! r1", "", "", "", "", "r4   r2."])
+    == ["3:6: bar 2, voice 2 lasts 3/4, but should last 1"]
+  expect flagged(settings, ["r4 ! r2.", "", "", "", "", "r4   r1"])
+    == ["3:6: bar 2, voice 1 lasts 3/4, but should last 1"]
+  expect flagged(settings, ["r4 ! r2.", "", "", "", "", each("r4   r2.", "r4")]).is_empty()
+  expect flagged(settings, ["r4 ! r1", "", "", "", "", each("r4   r1", "r4")]).is_empty()
+}
