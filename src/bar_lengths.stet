@@ -2,7 +2,7 @@
 import ./problem { Problem }
 import ./rhythm { fraction }
 import ./settings { Settings }
-import ./tune { Bar, Tune, total_ticks }
+import ./tune { Bar, Event, Tune, duration, events_of, total_ticks }
 
 // Both are indexes.
 pub data WrongBar { bar: Int, voice: Int }
@@ -34,9 +34,20 @@ spec fn is_wrong(tune: Tune, bar: Int, voice: Int) -> Bool {
   }
 }
 
+spec fn end_together(first: [Event], second: [Event]) -> Bool {
+  first.size == 0 or second.size == 0 or duration(first) == duration(second)
+}
+
 pub fn wrong_bars(tune: Tune) -> List<WrongBar> {
   // Every voice of every bar is flagged if its length is wrong, and only then.
   claim every which: WrongBar { result.has(which) == is_wrong(tune, which.bar, which.voice) }
+
+  // Whatever lengths are allowed, two voices can't get out of step in a bar without a flag.
+  claim every bar in 0..tune.bars.size {
+    end_together(events_of(tune.bars[bar], 0), events_of(tune.bars[bar], 1))
+      or result.has(WrongBar { bar, voice: 0 })
+      or result.has(WrongBar { bar, voice: 1 })
+  }
 
   var wrong = List<WrongBar>()
   for index, bar in tune.bars {
