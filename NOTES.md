@@ -36,7 +36,8 @@ SPEC.md gives no notation, so the whole of it is our choice. These choices matte
 - A bar lasts as long as its longer voice, even if that's wrong, and both voices start it together.
 - One voice may be left out of a bar. A bar with nothing in it is flagged.
 - `r1` always lasts a whole note, so a silent bar of 3/4 is `r2.`.
-- With a pickup, the first bar is bar 1, and the last may be full or short by the pickup.
+- With a pickup, the first bar is bar 1, and the last may be full or short by the pickup. If one
+  voice fills it, the other has to as well.
 - A tied sound is listed in the bar where it starts. Sounds that start together are listed by voice.
 - A time that's halfway between two milliseconds goes to the even one.
 - Pitches have to be in MIDI's range, C-1 to G9, before and after transposing. A tempo or a number

@@ -1,18 +1,21 @@
 // Finds the bars whose notes and rests don't add up to the time signature.
 import ./problem { Problem }
 import ./rhythm { fraction }
-import ./settings { Settings }
 import ./tune { Bar, Event, Tune, duration, events_of, total_ticks }
 
 // Both are indexes.
 pub data WrongBar { bar: Int, voice: Int }
 
-// A pickup shortens the first bar, and the last bar may then leave that much out.
-fn allowed_ticks(settings: Settings, bar: Int, bar_count: Int) -> List<Int> {
-  full = settings.time.ticks()
-  pickup = settings.pickup?.ticks() else return [full]
+// A pickup shortens the first bar. The last may then leave that much out, unless a voice fills it.
+fn allowed_ticks(tune: Tune, bar: Int) -> List<Int> {
+  full = tune.settings.time.ticks()
+  pickup = tune.settings.pickup?.ticks() else return [full]
   if bar == 0 { return [pickup] }
-  if bar == bar_count - 1 { [full, full - pickup] } else { [full] }
+  if bar < tune.bars.size - 1 or tune.bars[bar].voices.any(events => total_ticks(events) == full) {
+    return [full]
+  }
+
+  [full, full - pickup]
 }
 
 // As in printed music, one voice may be left out of a bar that the other has.
@@ -27,9 +30,10 @@ spec fn is_wrong(tune: Tune, bar: Int, voice: Int) -> Bool {
 
   length = events.sum(event => event.value.ticks())
   full = tune.settings.time.ticks()
+  is_filled = any other in written.voices { duration(other) == full }
   match tune.settings.pickup {
     some(pickup) if bar == 0 => length != pickup.ticks()
-    some(pickup) if bar == tune.bars.size - 1 => length != full and length + pickup.ticks() != full
+    some(pickup) if bar == tune.bars.size - 1 and not is_filled => length + pickup.ticks() != full
     else => length != full
   }
 }
@@ -51,7 +55,7 @@ pub fn wrong_bars(tune: Tune) -> List<WrongBar> {
 
   var wrong = List<WrongBar>()
   for index, bar in tune.bars {
-    allowed = allowed_ticks(tune.settings, index, tune.bars.size)
+    allowed = allowed_ticks(tune, index)
     for voice, events in bar.voices {
       invariant every which: WrongBar {
         wrong.has(which)
@@ -71,6 +75,6 @@ pub fn WrongBar.problem(self, tune: Tune) -> Problem {
   bar = tune.bars[@bar]
   whose = if bar.voices.size > 1 { ", voice {@voice + 1}" } else { "" }
   length = fraction(total_ticks(bar.voices[@voice]))
-  allowed = allowed_ticks(tune.settings, @bar, tune.bars.size).map(fraction).join(" or ")
+  allowed = allowed_ticks(tune, @bar).map(fraction).join(" or ")
   bar.place.problem("bar {@bar + 1}{whose} lasts {length}, but should last {allowed}")
 }

@@ -184,7 +184,8 @@ fn Typist.type_figure(edit self) {
   @move_on()
 }
 
-// Types a bar that should have one of the `allowed` lengths, and returns what's wrong with it.
+// Types a bar that should have one of the `allowed` lengths, and returns what's wrong with it. If a
+// voice has the first of them, the other has to have it too.
 fn Typist.type_bar(edit self, allowed: [Int]) -> List<Text> {
   for _ in 0..@rng.between(if @bar == 1 { 1 } else { 0 }, 5) { @type_figure() }
   for voice in 0..@voices {
@@ -196,13 +197,14 @@ fn Typist.type_bar(edit self, allowed: [Int]) -> List<Text> {
   }
 
   longest = max(@clocks[0], @clocks[1])
+  choices = if @clocks.has(allowed[0]) { allowed[..1] } else { allowed }
   var messages = List<Text>()
   for voice in 0..@voices {
     length = @clocks[voice]
     if length == 0 { @held[voice] = none }
-    if allowed.has(length) or (length == 0 and longest > 0) { continue }
+    if choices.has(length) or (length == 0 and longest > 0) { continue }
     whose = if @voices == 2 { ", voice {voice + 1}" } else { "" }
-    wanted = allowed.map(fraction_of).join(" or ")
+    wanted = choices.map(fraction_of).join(" or ")
     messages.push("bar {@bar}{whose} lasts {fraction_of(length)}, but should last {wanted}")
   }
 
