@@ -105,6 +105,17 @@ test "a beam can't end on the other voice's stem, even in the column of its own 
     == "8:3: a beam has to lead to the next note of its voice and bar"
 }
 
+test "a beam over the ends of stems joins them even if they're side by side" {
+  tune = read_tune(on_staff(["====", "||||", "@@@@"]))
+  expect tune.bars[0].voices[0].map(event => event.note?.is_beamed else false)
+    == [true, true, true, false]
+}
+
+test "a beam can't touch the other voice's stem in the next column" {
+  expect problem_in("voices: 2\n{on_staff(["     @", "     |", "=====|", "|   |", "@   @"])}")
+    == "6:7: a beam has to lead to the next note of its voice and bar"
+}
+
 test "a lone voice's beam may join a stem that goes up to one that goes down" {
   tune = read_tune(on_staff(["    @", "    |", "|===|", "|", "@"]))
   expect tune.bars[0].voices[0].map(event => event.note?.is_beamed else false) == [true, false]
