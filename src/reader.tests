@@ -116,6 +116,46 @@ test "a beam can't touch the other voice's stem in the next column" {
     == "6:7: a beam has to lead to the next note of its voice and bar"
 }
 
+type Gap = Int where 0 <= it <= 3
+
+// `gap` is the number of columns before its stem, and the beam may cover that stem's end.
+data BeamedNote { gap: Gap, is_up: Bool, is_covered: Bool }
+
+// Types the notes with one beam from the first to the last.
+fn under_one_beam(notes: [BeamedNote]) -> Text {
+  var rows: List<Text> = List.filled(5, "")
+  for index, note in notes {
+    // Two stems that touch have no room for a beam, unless it covers one of them.
+    needs_cover = index > 0 and note.gap == 0 and rows[2].ends_with("|")
+    tip = if note.is_covered or needs_cover { "=" } else { "|" }
+    column = if note.is_up { "  {tip}|@" } else { "@|{tip}  " }
+    for at, edit row in rows {
+      row.add((if index > 0 and at == 2 { "=" } else { " " }).repeat(note.gap))
+      row.add(column[at..at + 1])
+    }
+  }
+
+  on_staff(rows.map(row => row[..]))
+}
+
+test "however notes are spaced, a beam joins them all, or is refused for joining two voices" (
+  first: BeamedNote,
+  second: BeamedNote,
+  others: List<BeamedNote>,
+) {
+  notes = [first, second] + others.first_items(3)
+  voices = each(1, 2)
+  text = "voices: {voices}\n{under_one_beam(notes)}"
+  _ = expect_same_reading(text)
+  if voices == 2 and notes.any(note => note.is_up != first.is_up) {
+    expect problem_in(text).ends_with("a beam has to lead to the next note of its voice and bar")
+  } else {
+    events = read_tune(text).bars[0].voices.flat_map(events => events)
+    expect events.map(event => (event.value.shape.denominator, event.note?.is_beamed else false))
+      == List.filled_by(notes.size, index => (8, index < notes.size - 1))
+  }
+}
+
 test "a lone voice's beam may join a stem that goes up to one that goes down" {
   tune = read_tune(on_staff(["    @", "    |", "|===|", "|", "@"]))
   expect tune.bars[0].voices[0].map(event => event.note?.is_beamed else false) == [true, false]
