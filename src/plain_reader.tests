@@ -109,7 +109,7 @@ fn Grid.note_at(self, row: Int, column: Int, way: Int) -> Item {
     around = [-1, 0, 1].map(side => @at(at, column + side))
     if around.has('=') or around[2] is '/' | '\\' { halvings += 1 }
     end = @end_of_beam(at, column, 1)
-    if end > column + 1 { beamed_to.append(@stems_through(at, end)) }
+    if around[1..].has('=') { beamed_to.append(@stems_through(at, end)) }
     at += way
   }
 

@@ -52,7 +52,11 @@ fn follow_beam(edit staff: Staff, stems: Set<Cell>, from: Cell, side: Int) -> Ce
     length += 1
   }
 
-  if length > 0 and stems.has(cell) { return cell }
+  // Stems that stand side by side are joined if the beam is drawn over either.
+  if stems.has(cell) and (length > 0 or staff.at(from) == '=' or staff.at(cell) == '=') {
+    return cell
+  }
+
   if length > longest_stub {
     fail staff.place(cell.right(-side)).problem("this beam doesn't reach a stem")
   }
