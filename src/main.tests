@@ -145,6 +145,18 @@ test "input that can't be read ends with 2 and no output" with scenarios {
   })
 }
 
+const bad_title = "<stdin>:1:1: title has to be some text, in UTF-8\n"
+
+test "a title that isn't UTF-8 is refused, though a comment needn't be" with scenarios {
+  latin_1 = concat(["F", [u8(0xfc)], "r Elise\n", waltz])
+  with_tool(() => {
+    expect run_command("transpose --by 2", input: concat(["title: ", latin_1]))
+      == CommandResult { exit_code: 2, stderr: bad_title }
+    expect run_command("transpose --by 2", input: concat(["% ", latin_1]))
+      == run_command("transpose --by 2 waltz")
+  })
+}
+
 test "a reader that goes away ends the tool with 141" with scenarios {
   with_tool(() => {
     process = start_command("notes waltz")
