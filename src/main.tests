@@ -157,6 +157,19 @@ test "a title that isn't UTF-8 is refused, though a comment needn't be" with sce
   })
 }
 
+test "a title is redrawn byte for byte, or else refused" (text: Text, raw: List<u8>)
+    with scenarios {
+  line = concat(["title: <", text, each([], raw), ">"]).filter(byte => byte != '\n')
+  with_tool(() => {
+    moved = run_command("transpose --by 2", input: concat([line, "\n", waltz]))
+    if line.utf8() is some(title) and not title.contains("\u{fffd}") {
+      expect moved.exit_code == 0 and moved.stdout.starts_with("{title}\n")
+    } else {
+      expect moved == CommandResult { exit_code: 2, stderr: bad_title }
+    }
+  })
+}
+
 test "a reader that goes away ends the tool with 141" with scenarios {
   with_tool(() => {
     process = start_command("notes waltz")
