@@ -25,6 +25,8 @@ SPEC.md gives no notation, so the whole of it is our choice. These choices matte
 ## Other rules
 - The end of a staff ends its last bar, with or without a bar line. A tie may go on to the next
   staff.
+- A title is refused if it isn't UTF-8, or has the U+FFFD that stands for a lost character. A
+  comment may hold any bytes.
 - A comment may be indented. Between two staves, comments only choose between gaps that have the
   same number of blank lines, and a comment alone is enough of a gap.
 - Accidentals apply from left to right on the page, whatever the voices' timing.

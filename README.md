@@ -62,7 +62,7 @@ above and below its lines.
 
 | Setting | Values | Default |
 |-|-|-|
-| `title:` | any text | |
+| `title:` | any text, in UTF-8 | |
 | `clef:` | `treble`, `alto`, `tenor` or `bass` | `treble` |
 | `key:` | `Bb`, `D major`, `F# minor`, `F#m` … | `C` |
 | `time:` | `3/4`, `6/8` … | `4/4` |

@@ -30,7 +30,7 @@ const refused: u8 = 2
 const output_lost: u8 = 3
 
 fn read_input(file: cli.FileOrDash?) -> Text {
-  // What isn't UTF-8 becomes U+FFFD, which a staff refuses with its line and column.
+  // What isn't UTF-8 becomes U+FFFD, which is refused with its place, unless it's in a comment.
   io.reader_or_stdin(file?.path()).read_all().utf8_lossy()
 }
 

@@ -16,7 +16,7 @@ pub data Settings {
 }
 
 table Field | expected: Str {
-  title     | "some text"
+  title     | "some text, in UTF-8"
   clef      | "treble, alto, tenor or bass"
   key       | "a key of up to seven sharps or flats, such as Bb or F# minor"
   time      | "a time signature, such as 3/4 or 6/8"
@@ -35,7 +35,8 @@ pub fn is_setting(line: Str) -> Bool {
 
 // Returns none if `value` doesn't suit the field.
 fn Settings.with_field(self, field: Field, value: Str) -> Settings? {
-  if value.is_empty() { return none }
+  // U+FFFD stands for bytes that weren't UTF-8, so they couldn't be written out again.
+  if value.is_empty() or value.contains("\u{fffd}") { return none }
   match field {
     :title => Settings { ..self, title: value }
     :clef => Settings { ..self, clef: try Clef.from_name(value) }

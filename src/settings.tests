@@ -28,7 +28,7 @@ test "a bad setting is refused" {
   expect problem_in("key: C\nkey: D") == "2:1: key is set twice"
   expect problem_in("voices: 3") == "1:1: voices has to be 1 or 2"
   expect problem_in("pickup: 3/4\ntime: 6/8").starts_with("1:1: pickup has to be a length")
-  expect problem_in("title:") == "1:1: title has to be some text"
+  expect problem_in("title:") == "1:1: title has to be some text, in UTF-8"
   expect problem_in("tempo: 0").starts_with("1:1: tempo has to be a whole number")
   expect problem_in("\nspeed: 3").starts_with("2:1: a setting is one of title, clef, key")
 }
