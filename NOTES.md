@@ -8,6 +8,17 @@ SPEC.md gives no notation, so the whole of it is our choice. These choices matte
 - **Does an accidental end at the bar line if its note is tied over it?** The tied note keeps its
   pitch, since it's one sound. Later notes in the new bar go back to the key.
 - **Does an accidental reach the other voice?** Yes, since SPEC.md gives it to the staff position.
+- **Does it follow the page, or the timing?** It holds from left to right. So if two voices aren't
+  lined up, a sharp can reach a note that sounds earlier, or miss one that sounds later, with no
+  message. We could follow the timing, or refuse a bar where the two disagree.
+- **Should ledger lines be required between staves?** They're optional, and the widest gap divides
+  two staves. So a low whole note that's nearer to the next staff is read as a high note of that
+  one. If its voice is left out of the other bar, nothing is flagged. Requiring them would stop
+  this, but would refuse tunes that are read today.
+- **Is an empty stretch at either end of a staff a bar?** It's taken for a margin, and so a blank
+  staff is skipped with no flag, unless it has two bar lines. We could flag a blank staff.
+- **Should `r1` fill a bar of any length, as in printed music?** It always lasts a whole note, so
+  it's flagged in 3/4, where a silent bar is `r2.`.
 - **Is a comment line a row?** Between a note and its staff, either answer could give a pitch that
   wasn't meant, so it's refused there.
 - **Are chords, triplets, repeats, or changes of clef, key or time wanted?** SPEC.md names none of
@@ -29,15 +40,17 @@ SPEC.md gives no notation, so the whole of it is our choice. These choices matte
   comment may hold any bytes.
 - A comment may be indented. Between two staves, comments only choose between gaps that have the
   same number of blank lines, and a comment alone is enough of a gap.
-- Accidentals apply from left to right on the page, whatever the voices' timing.
+- Lines of dashes that don't begin at the left margin are ledger lines, however many there are.
 - A tie has to end on the next thing in its voice, on the same row. An accidental there has to agree
-  with the first note, and then holds for its bar like any other.
-- A beam joins neighboring notes of one voice and bar, and may pass over rests.
+  with the first note, and then holds for its bar like any other. How far the `~` runs makes no
+  difference, even if it stops at the other voice's head.
+- A beam joins neighboring notes of one voice and bar, and may pass over rests. If it's drawn over
+  a stem's end, it also joins a stem that it touches in the next column.
 - A mark that only repeats what's there is accepted, and changes nothing: a needless accidental, a
-  second flag or stub on one row of a stem, or a colon in a tune that has one voice.
+  second flag or stub on one row of a stem, or a whole note's one colon in a tune that has one
+  voice.
 - A bar lasts as long as its longer voice, even if that's wrong, and both voices start it together.
-- One voice may be left out of a bar. A bar with nothing in it is flagged.
-- `r1` always lasts a whole note, so a silent bar of 3/4 is `r2.`.
+- One voice may be left out of a bar. A bar with nothing between its two bar lines is flagged.
 - With a pickup, the first bar is bar 1, and the last may be full or short by the pickup. If one
   voice fills it, the other has to as well.
 - A tied sound is listed in the bar where it starts. Sounds that start together are listed by voice.

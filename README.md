@@ -73,7 +73,8 @@ above and below its lines.
 A staff is five lines of `-` from the left margin, with a row for each space between them. Rows
 above and below go on in the same way, and their ledger lines are optional. Leave blank lines
 between staves: more of them in a row than either staff has among its own rows. Columns only give
-the order of the notes, so space them as you like.
+the order of the notes, so space them as you like. But line two voices up in time, since an
+accidental holds for the notes to its right in both.
 
 | Mark | How to type it |
 |-|-|
@@ -102,8 +103,8 @@ rows of the note list, or with the transposed tune. They cover every call that r
   out.
 - The clefs put G4, F3 and middle C on their lines, and each row is the next white key. MIDI numbers
   count the piano's keys from middle C, which is 60. Keys follow the order of sharps and flats.
-- A note takes the latest accidental at its staff position in its bar, or else the key's, unless it
-  ends a tie. Then it has the pitch of the note that it's tied to. No tie is left open.
+- A note takes the nearest accidental to its left on its row in its bar, or else the key's, unless
+  it ends a tie. Then it has the pitch of the note that it's tied to. No tie is left open.
 
 **Proved, of a tune that has been read:**
 - Dots and time signatures give exact lengths.
@@ -112,7 +113,8 @@ rows of the note list, or with the transposed tune. They cover every call that r
 - A sound has the voice, bar and pitch of its first note. It starts after the earlier bars, and its
   voice's earlier notes and rests in that bar. No voice has two sounds at once.
 - A time is turned into the nearest millisecond.
-- A voice's bar is picked for flagging if its length is wrong, and only then.
+- A voice's bar is picked for flagging if its length is wrong, and only then. If two voices have
+  different lengths in a bar, and neither is left out, at least one of them is picked.
 - Transposing moves every MIDI number by the same semitones, takes the key's tonic along, and leaves
   lengths, rests, ties, beams, bars and voices as they were. A move is refused if it leaves MIDI's
   range or can't lead to the key that was asked for, and only then.
