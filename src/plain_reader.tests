@@ -258,6 +258,40 @@ fn hear(
   events
 }
 
+// Returns each of a voice's items with its start.
+fn timed(items: [Item], way: Int) -> List<(Int, Item)> {
+  own = items.filter(item => item.way != -way)
+  List.filled_by(own.size, index => (own[..index].sum(item => item.length), own[index]))
+}
+
+// Plays two voices through, and needs each note that doesn't end a tie to sound as it's been read.
+// `were_tied` says which voices are tied over from the bar before.
+fn check_timing(
+  items: [Item],
+  voices: [List<PlainEvent>],
+  were_tied: [Bool],
+  clef: Str,
+  sharps: Int,
+) {
+  in_time = (timed(items, 1) + timed(items, -1)).sorted_by(((start, item)) => (start, item.column))
+  for voice, way in [1, -1] {
+    for index, (start, item) in timed(items, way) {
+      ends_tie = if index == 0 { were_tied[voice] } else { voices[voice][index - 1].is_tied }
+      if ends_tie or not item.is_note { continue }
+      signed = in_time.last_where(
+        ((time, other)) => other.row == item.row
+          and other.sign is not none
+          and (time, other.column) <= (start, item.column)
+      )
+
+      (letter, octave) = letter_at(clef, item.row)
+      alteration = signed?.1.sign else in_key(sharps, letter)
+      heard = Heard { voice: 0, bar: 0, start, length: item.length, letter, octave, alteration }
+      need(voices[voice][index].pitch == heard.name())
+    }
+  }
+}
+
 // Returns the events of each voice of each bar.
 pub fn read_plainly(text: Str) -> List<List<List<PlainEvent>>> {
   lines = text.lines()
@@ -281,9 +315,15 @@ pub fn read_plainly(text: Str) -> List<List<List<PlainEvent>>> {
   for grid in grids_in(lines[first_row..]) {
     for items in grid.bars() {
       need(ways.size == 1 or items.all(item => item.way != 0 or not item.is_note))
+      were_tied = ties.map(tie => tie is not none)
       var voices = List<List<PlainEvent>>()
       for voice, way in ways {
         voices.push(hear(items, way, clef, sharps, edit ties[voice]))
+      }
+
+      if voices.map(events => events.sum(event => event.length)) is [upper, lower]
+          and upper == lower {
+        check_timing(items, voices, were_tied, clef, sharps)
       }
 
       bars.push(voices)

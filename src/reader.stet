@@ -1,12 +1,14 @@
 // Turns a text into a tune: groups the marks into bars and voices, and works out each note's pitch.
 import ./accidentals { pitches_in_bar }
 import ./marks { Mark, Marks, read_marks }
-import ./pitch { Pitch }
+import ./pitch { Key, Pitch }
 import ./problem { Place, Problem }
 import ./settings { Settings, Voices, read_settings }
 import ./staff { Cell, Staff, find_staves, top_line }
+import ./timing { follows_timing }
 import ./tune {
-  Bar, Event, Note, Tune, are_well_formed, continues_ties, held_after, held_after_bars, held_before,
+  Bar, Event, Note, Tune, are_well_formed, continues_ties, duration, held_after, held_after_bars,
+  held_before,
 }
 
 data WrittenBar { place: Place, marks: List<Mark> }
@@ -264,6 +266,16 @@ fn pick_voice(
   read_voice(staff, own_marks, own_pitches, edit tie)
 }
 
+// Says that each note of one of two voices has the pitch that the timing gives it, or ends a tie.
+spec fn is_in_time(events: [Event], marks: [Mark], voice: Int, key: Key, held: Pitch?) -> Bool {
+  every index in 0..marks.size {
+    at = count_in_voice(marks[..index], voice, 2)
+    if belongs(marks[index], voice, 2) and events.get(at)?.note is some(note) {
+      held_before(held, events, at) is not none or follows_timing(note.pitch, marks, index, key)
+    }
+  }
+}
+
 // `ties` has each voice's open tie.
 fn read_bar(staff: Staff, written: WrittenBar, settings: Settings, edit ties: [Tie?]) -> Bar {
   proved require ties.size == settings.voices
@@ -293,6 +305,14 @@ fn read_bar(staff: Staff, written: WrittenBar, settings: Settings, edit ties: [T
   claim if succeeds {
     every mark in written.marks {
       belongs(mark, 0, settings.voices) or belongs(mark, 1, settings.voices)
+    }
+  }
+
+  // If two voices have the same length, an accidental never changes a note that starts before it,
+  // and reaches every later one on its row, up to the next accidental there.
+  claim if succeeds and result.voices is [first, second] and duration(first) == duration(second) {
+    every voice in 0..2 {
+      is_in_time(result.voices[voice], written.marks, voice, settings.key, (old ties)[voice]?.pitch)
     }
   }
 

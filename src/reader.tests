@@ -246,3 +246,16 @@ test "a mark that stands alone is refused at its own line and column" (seed: u32
     expect problem_in(lines.join("\n")).starts_with("{index + 1}:{column + 1}: ")
   }
 }
+
+test "a draft is refused at the first note whose pitch depends on lining up" (
+  seed: u32,
+  bars: BarCount,
+) {
+  typed = type_tune(seed, bars, is_crowded: true)
+  if typed.mistimed is some(place) {
+    expect problem_in(typed.draft).starts_with("{place}: this note's pitch depends on whether")
+  }
+
+  _ = expect_same_reading(typed.draft)
+  expect expect_same_reading(typed.text) is not none
+}

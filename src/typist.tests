@@ -7,7 +7,27 @@ import ./theory { Heard, clef_names, fraction_of, in_key, key_name, letter_at }
 pub type BarCount = Int where 1 <= it <= 8
 
 // `complaints` is what's said about the bars' lengths, if the text comes from standard input.
-pub data Typed { text: Text, heard: List<Heard>, tempo: Int, complaints: Text }
+// `draft` is the text before the typist gave a note its own accidental wherever the page and the
+// timing disagreed, and `mistimed` has the line and column of the first such note.
+pub data Typed {
+  text: Text,
+  heard: List<Heard>,
+  tempo: Int,
+  complaints: Text,
+  draft: Text,
+  mistimed: Text?,
+}
+
+// A note in one voice. `alteration` is what the page gives it if it doesn't end a tie.
+data Head {
+  page: Int,
+  row: Int,
+  column: Int,
+  start: Int,
+  alteration: Int,
+  has_sign: Bool,
+  ends_tie: Bool,
+}
 
 // A note that the next one in its voice may be tied to. `sound` is its index in `heard`.
 data Held { page: Int, row: Int, column: Int, sound: Int }
@@ -24,6 +44,7 @@ type Typist {
   sharps: Int,
   voices: Int,
   home_row: Int,
+  is_crowded: Bool,
   pages: List<Page> = [],
   column: Int = 0,
   bar: Int = 1,
@@ -32,6 +53,8 @@ type Typist {
   signs: Map<Int, Int> = Map(),
   held: [Held?; 2] = [none, none],
   heard: List<Heard> = [],
+  heads: List<Head> = [],  // Those of the current bar.
+  mended: List<Head> = [],
 }
 
 fn Typist.one_in(edit self, count: Int) -> Bool { @rng.below(count) == 0 }
@@ -48,7 +71,12 @@ fn Typist.move_on(edit self) { @column += @rng.between(7, 9) }
 
 // Most notes are on three rows, so that accidentals meet them.
 fn Typist.any_row(edit self) -> Int {
+  if @is_crowded { return @home_row + @rng.below(2) }
   if @one_in(3) { @rng.between(-9, 17) } else { @home_row + @rng.below(3) }
+}
+
+fn Typist.spell(edit self, alteration: Int) -> Text {
+  @pick(["bb", "b", "n", "#", "x ##"][alteration + 2])
 }
 
 fn length_of(shape: Int, dots: Int) -> Int { (256 >> shape) * [4, 6, 7][dots] / 4 }
@@ -85,7 +113,7 @@ fn Typist.type_head(edit self, voices: [Int], shape: Int, under: Int = 18) -> In
 
   if sign is some(semitones) {
     @signs[row] = semitones
-    text = @pick(["bb", "b", "n", "#", "x ##"][semitones + 2])
+    text = @spell(semitones)
     @write(row, @column - text.size, text)
   }
 
@@ -95,6 +123,16 @@ fn Typist.type_head(edit self, voices: [Int], shape: Int, under: Int = 18) -> In
   (letter, octave) = letter_at(@clef, row)
   alteration = @signs.get(row) else in_key(@sharps, letter)
   for voice in voices {
+    @heads.push(Head {
+      page: @pages.size - 1,
+      row,
+      column: @column,
+      start: @clocks[voice],
+      alteration,
+      has_sign: sign is not none,
+      ends_tie: tied_to is not none,
+    })
+
     if tied_to is some(held) {
       reach = if @one_in(2) and held.page == @pages.size - 1 { @column } else { held.column + 1 }
       @pages[held.page].run_tie(row, held.column, reach)
@@ -184,6 +222,43 @@ fn Typist.type_figure(edit self) {
   @move_on()
 }
 
+// Adds rests to whichever of two voices is shorter, until they have the same length.
+fn Typist.even_out(edit self) {
+  while @clocks[0] != @clocks[1] {
+    voice = if @clocks[0] < @clocks[1] { 0 } else { 1 }
+    gap = @clocks[1 - voice] - @clocks[voice]
+    shape = [0, 1, 2, 3, 4, 5].find_where(shape => length_of(shape, 0) <= gap) else 6
+    _ = if gap % 4 == 0 {
+      @type_rest([voice], shape, 0)
+    } else {
+      @type_rest([voice], 6, 1 + gap % 2)
+    }
+  }
+}
+
+// Plays the bar through, and returns the leftmost and then highest head that sounds unlike the
+// page.
+fn Typist.first_mistimed(self) -> Head? {
+  var signs = Map<Int, Int>(), mistimed = List<Head>()
+  for head in @heads.sorted_by(head => (head.start, head.column)) {
+    if head.has_sign { signs[head.row] = head.alteration }
+    alteration = signs.get(head.row) else in_key(@sharps, letter_at(@clef, head.row).0)
+    if alteration != head.alteration and not head.ends_tie { mistimed.push(head) }
+  }
+
+  mistimed.min_by(head => (head.column, -head.row))
+}
+
+// Notes which heads need their own accidentals. Each one that's added may call for another.
+fn Typist.proofread(edit self) {
+  while @first_mistimed() is some(wrong) {
+    @mended.push(wrong)
+    for edit head in @heads {
+      if (head.row, head.column) == (wrong.row, wrong.column) { head.has_sign = true }
+    }
+  }
+}
+
 // Types a bar that should have one of the `allowed` lengths, and returns what's wrong with it. If a
 // voice has the first of them, the other has to have it too.
 fn Typist.type_bar(edit self, allowed: [Int]) -> List<Text> {
@@ -195,6 +270,9 @@ fn Typist.type_bar(edit self, allowed: [Int]) -> List<Text> {
       while @clocks[voice] + length_of(shape, 0) <= goal { _ = @type_rest([voice], shape, 0) }
     }
   }
+
+  if @voices == 2 and (@is_crowded or @one_in(3)) { @even_out() }
+  if @clocks[0] == @clocks[1] { @proofread() }
 
   longest = max(@clocks[0], @clocks[1])
   choices = if @clocks.has(allowed[0]) { allowed[..1] } else { allowed }
@@ -212,6 +290,7 @@ fn Typist.type_bar(edit self, allowed: [Int]) -> List<Text> {
   @bar_start += longest
   @clocks = [0, 0]
   @signs.clear()
+  @heads.clear()
   messages
 }
 
@@ -251,10 +330,12 @@ fn Typist.type_bars(edit self, count: BarCount, full: Int, pickup: Int?) -> List
   complaints
 }
 
-pub fn type_tune(seed: u32, bars: BarCount) -> Typed {
+// A tune that `is_crowded` has two voices of the same length, which keep to the same few rows.
+pub fn type_tune(seed: u32, bars: BarCount, is_crowded: Bool = false) -> Typed {
   var rng = random.new(seed)
   clef = clef_names[rng.below(4)]
-  (sharps, voices, tempo) = (rng.between(-7, 7), rng.between(1, 2), rng.between(1, 300))
+  voices = if is_crowded { 2 } else { rng.between(1, 2) }
+  (sharps, tempo) = (rng.between(-7, 7), rng.between(1, 300))
   (beats, unit, has_pickup) = (rng.between(2, 12), 1 << rng.between(1, 6), rng.below(3) == 0)
   var settings: List<Text> = [
     "clef: {clef}",
@@ -266,12 +347,20 @@ pub fn type_tune(seed: u32, bars: BarCount) -> Typed {
   ]
 
   rng.shuffle(edit settings)
-  var typist = Typist { home_row: rng.between(-3, 9), rng, clef, sharps, voices }
+  var typist = Typist { home_row: rng.between(-3, 9), rng, clef, sharps, voices, is_crowded }
   pickup: Int? = if has_pickup { 256 / unit } else { none }
   complaints = typist.type_bars(bars, beats * 256 / unit, pickup)
-  (text, top_lines) = join_pages(settings, typist.pages)
+  (draft, top_lines) = join_pages(settings, typist.pages)
+  for head in copy typist.mended {
+    sign = typist.spell(head.alteration)
+    typist.pages[head.page].write(head.row, head.column - sign.size, sign)
+  }
+
   Typed {
-    text,
+    text: join_pages(settings, typist.pages).0,
+    draft,
+    mistimed: typist.mended.first()
+      .map(head => "{top_lines[head.page] + 8 - head.row}:{head.column + 1}"),
     heard: typist.heard.sorted_by(sound => (sound.start, sound.voice)),
     tempo,
     complaints: complaints
