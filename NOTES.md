@@ -8,9 +8,6 @@ SPEC.md gives no notation, so the whole of it is our choice. These choices matte
 - **Does an accidental end at the bar line if its note is tied over it?** The tied note keeps its
   pitch, since it's one sound. Later notes in the new bar go back to the key.
 - **Does an accidental reach the other voice?** Yes, since SPEC.md gives it to the staff position.
-- **Does it follow the page, or the timing?** It holds from left to right. So if two voices aren't
-  lined up, a sharp can reach a note that sounds earlier, or miss one that sounds later, with no
-  message. We could follow the timing, or refuse a bar where the two disagree.
 - **Should ledger lines be required between staves?** They're optional, and the widest gap divides
   two staves. So a low whole note that's nearer to the next staff is read as a high note of that
   one. If its voice is left out of the other bar, nothing is flagged. Requiring them would stop
@@ -32,6 +29,9 @@ SPEC.md gives no notation, so the whole of it is our choice. These choices matte
 5. Transposing moves every pitch by the same number of semitones, and leaves the rhythm unchanged.
 6. A staff that the program draws reads back as the tune that it was meant to show.
 7. No mark that I typed is silently ignored. If it can't be read, I'm told where it is.
+8. In a bar that's accepted without a flag, an accidental never changes a note that starts before
+   it. It reaches every later note on its row up to the next accidental there, unless that note ends
+   a tie.
 
 ## Other rules
 - The end of a staff ends its last bar, with or without a bar line. A tie may go on to the next
@@ -44,6 +44,11 @@ SPEC.md gives no notation, so the whole of it is our choice. These choices matte
 - A tie has to end on the next thing in its voice, on the same row. An accidental there has to agree
   with the first note, and then holds for its bar like any other. How far the `~` runs makes no
   difference, even if it stops at the other voice's head.
+- Two voices of the same length are refused if the timing would give a note another pitch than the
+  page, even if that length is wrong. Notes that start together are taken from left to right, and a
+  head that's in both voices has a start in each. The message points to the head of the leftmost
+  such note, and to the upper of two in a column.
+- If two voices differ in length, the bar is flagged, and its accidentals go by the page alone.
 - A beam joins neighboring notes of one voice and bar, and may pass over rests. If it's drawn over
   a stem's end, it also joins a stem that it touches in the next column.
 - A mark that only repeats what's there is accepted, and changes nothing: a needless accidental, a

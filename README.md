@@ -73,8 +73,7 @@ above and below its lines.
 A staff is five lines of `-` from the left margin, with a row for each space between them. Rows
 above and below go on in the same way, and their ledger lines are optional. Leave blank lines
 between staves: more of them in a row than either staff has among its own rows. Columns only give
-the order of the notes, so space them as you like. But line two voices up in time, since an
-accidental holds for the notes to its right in both.
+the order of the notes, so space them as you like.
 
 | Mark | How to type it |
 |-|-|
@@ -90,7 +89,13 @@ accidental holds for the notes to its right in both.
 
 With `voices: 2`, stems up are voice 1, stems down are voice 2, and a head with both is in both. A
 whole note takes a `:` where its stem would begin. A rest above the middle line is in voice 1, one
-below it is in voice 2, and one on it is in both. [NOTES.md](NOTES.md) has the finer rules.
+below it is in voice 2, and one on it is in both.
+
+An accidental holds for the notes to its right in both voices. If the two have the same length in a
+bar, and taking their notes in order of time would give one another pitch, the tune is refused. Line
+the voices up, or give that note its own accidental.
+
+[NOTES.md](NOTES.md) has the finer rules.
 
 ## What's proved, and what's tested
 
@@ -105,6 +110,9 @@ rows of the note list, or with the transposed tune. They cover every call that r
   count the piano's keys from middle C, which is 60. Keys follow the order of sharps and flats.
 - A note takes the nearest accidental to its left on its row in its bar, or else the key's, unless
   it ends a tie. Then it has the pitch of the note that it's tied to. No tie is left open.
+- If two voices have the same length in a bar that's accepted, each note that doesn't end a tie has
+  the accidental that sounded last on its row, or else the key's. The timing check only refuses a
+  bar that has a note which doesn't.
 
 **Proved, of a tune that has been read:**
 - Dots and time signatures give exact lengths.

@@ -2,8 +2,12 @@
 import ./marks { Mark }
 import ./pitch { Alteration, Clef, Key, Pitch }
 
+pub spec fn sign_at(mark: Mark, position: Int) -> Alteration? {
+  if mark.cell.position == position { mark.head?.sign } else { none }
+}
+
 // The accidental that was written last at a staff position, in either voice.
-spec fn latest_sign(marks: [Mark], position: Int) -> Alteration? {
+pub spec fn latest_sign(marks: [Mark], position: Int) -> Alteration? {
   last = marks.last() else return none
   if last.cell.position == position and last.head is some(head) and head.sign is some(sign) {
     return sign
@@ -12,7 +16,7 @@ spec fn latest_sign(marks: [Mark], position: Int) -> Alteration? {
   latest_sign(marks[..marks.size - 1], position)
 }
 
-spec fn is_pitch_of_last(pitch: Pitch?, marks: [Mark], clef: Clef, key: Key) -> Bool {
+pub spec fn is_pitch_of_last(pitch: Pitch?, marks: [Mark], clef: Clef, key: Key) -> Bool {
   mark = marks.last() else return false
   sounded = pitch else return mark.head is none
   mark.head is not none

@@ -5,10 +5,10 @@ import ./pitch { Key, Pitch }
 import ./problem { Place, Problem }
 import ./settings { Settings, Voices, read_settings }
 import ./staff { Cell, Staff, find_staves, top_line }
-import ./timing { follows_timing }
+import ./timing { first_mistimed, follows_timing, is_held_after, is_mistimed }
 import ./tune {
   Bar, Event, Note, Tune, are_well_formed, continues_ties, duration, held_after, held_after_bars,
-  held_before,
+  held_before, total_ticks,
 }
 
 data WrittenBar { place: Place, marks: List<Mark> }
@@ -276,6 +276,67 @@ spec fn is_in_time(events: [Event], marks: [Mark], voice: Int, key: Key, held: P
   }
 }
 
+// A voice's marks and its events agree on whether a tie is open.
+proof fn ties_agree(
+  events: [Event],
+  marks: [Mark],
+  pitches: [Pitch?],
+  voice: Int,
+  held: Pitch?,
+  count: Int,
+) {
+  require 0 <= voice < 2, 0 <= count <= marks.size
+  require is_voice_of(events, marks, pitches, voice, 2, held)
+  require every mark in marks { belongs(mark, 0, 2) or belongs(mark, 1, 2) }
+
+  claim is_held_after(marks[..count], voice, held is not none)
+    == (held_before(held, events, count_in_voice(marks[..count], voice, 2)) is not none)
+
+  if count > 0 { ties_agree(events, marks, pitches, voice, held, count - 1) }
+}
+
+const mistimed =
+  "this note's pitch depends on whether accidentals go by the page or by the timing: "
+    + "line the voices up, or give the note its own accidental"
+
+// `voices` has the two that were read from `marks`, and `held` what each was tied on to before.
+fn check_timing(
+  staff: Staff,
+  marks: [Mark],
+  voices: [List<Event>],
+  held: [Pitch?],
+  settings: Settings,
+) {
+  spec untied = pitches_in_bar(marks, settings.clef, settings.key)
+  proved require voices.size == 2 and held.size == 2 and every voice in 0..2 {
+    is_voice_of(voices[voice], marks, untied, voice, 2, held[voice])
+  }
+
+  proved require every mark in marks { belongs(mark, 0, 2) or belongs(mark, 1, 2) }
+
+  claim fails
+    == any index in 0..marks.size { is_mistimed(marks, untied, index, held, settings.key) }
+  claim if succeeds {
+    every voice in 0..2 {
+      is_in_time(voices[voice], marks, voice, settings.key, held[voice])
+    }
+  }
+
+  if first_mistimed(marks, held, settings.clef, settings.key) is some(index) {
+    fail staff.place(marks[index].cell).problem(mistimed)
+  }
+
+  prove every voice in 0..2 {
+    every index in 0..marks.size {
+      is_held_after(marks[..index], voice, held[voice] is not none)
+        == (held_before(held[voice], voices[voice], count_in_voice(marks[..index], voice, 2))
+          is not none)
+    }
+  } by {
+    ties_agree(voices[voice], marks, untied, voice, held[voice], index)
+  }
+}
+
 // `ties` has each voice's open tie.
 fn read_bar(staff: Staff, written: WrittenBar, settings: Settings, edit ties: [Tie?]) -> Bar {
   proved require ties.size == settings.voices
@@ -317,9 +378,15 @@ fn read_bar(staff: Staff, written: WrittenBar, settings: Settings, edit ties: [T
   }
 
   pitches = pitches_in_bar(written.marks, settings.clef, settings.key)
+  held = ties.map(tie => tie?.pitch)
   var voices = List<List<Event>>()
   for voice, edit tie in ties {
     voices.push(pick_voice(staff, written.marks, pitches, voice, settings.voices, edit tie))
+  }
+
+  // If the voices differ in length, the timing can't be trusted, and the bar will be flagged.
+  if voices is [upper, lower] and total_ticks(upper) == total_ticks(lower) {
+    check_timing(staff, written.marks, voices, held, settings)
   }
 
   Bar { place: written.place, voices }

@@ -89,6 +89,35 @@ test "an accidental reaches the other voice, but not a note that's tied" {
   expect two_voices_in(["|      |  |", "@~ #@  @  @", "    |"]) == ("E5 E5 E#5", "E#5")
 }
 
+// Returns where a duet is refused for its timing, or else whatever is said of it.
+fn mistimed_in(rows: [Str]) -> Text {
+  problem_in("voices: 2\n{on_staff(rows)}").trim_suffix(": {mistimed}")
+}
+
+test "notes that start together take accidentals from left to right" {
+  expect two_voices_in(["|    ", "O  #O", "    |"]) == ("E5", "E#5")
+  expect two_voices_in(["    |", "O  #O", "|"]) == ("E#5", "E5")
+}
+
+test "of two mistimed notes in a column, the upper is reported" {
+  // The E on beat 2 is right of a sharp on beat 3, and the D on beat 4 is left of one.
+  (heads, place) = each(("       #@  @   |", "3:14"), ("       #@ #@   |", "4:14"))
+  expect mistimed_in(["r4         |   |", heads, "        |  @  #O", "           |", "", "r2"])
+    == place
+}
+
+test "a note that ends a tie is never mistimed, but one that begins a tie may be" {
+  // Voice 1's E starts with its bar, but is right of a sharp that comes halfway through.
+  (heads, answer) = each(("O~     #O   O", "no problem"), ("O      #O   O", "3:15"))
+  expect mistimed_in([":  !        :", heads, "        |", "", "", "     r2"]) == answer
+  expect mistimed_in(["        |  |", "   #O   O~ O", "    |", "", "", "r2"]) == "3:11"
+}
+
+test "a head that's in both voices has a start in each" {
+  (rest, answer) = each(("r2.", "no problem"), ("          r2.", "3:11"))
+  expect mistimed_in(["r2  |   |    ", "   #@   @", "        |", "", "", rest]) == answer
+}
+
 test "a beam can't join the two voices" {
   expect problem_in("voices: 2\n{on_staff(["    @", "    |", "|===|", "|", "@"])}")
     == "6:3: a beam has to lead to the next note of its voice and bar"

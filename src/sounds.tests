@@ -62,6 +62,8 @@ type Model {
   heard: List<Heard> = [],
   clocks: [Int; 2] = [0, 0],
   signs: Map<Row, Int> = Map(),
+  in_bar: List<(Heard, Row, Sign?)> = [],
+  is_refused: Bool = false,
 }
 
 fn Model.type_column(edit self, cells: [(Int, Text)]) {
@@ -79,7 +81,19 @@ fn Model.type_note(edit self, voice: Voice, row: Row, sign: Sign?, length: Lengt
   @clocks[voice] += length.sixteenths
 }
 
+// Voices of the same length have to sound the same if they're taken in order of time.
+fn Model.check_timing(edit self) {
+  if @clocks[0] != @clocks[1] { return }
+  var signs = Map<Row, Int>()
+  for (sound, row, sign) in @in_bar.sorted_by(note => note.0.start) {
+    if sign is some(written) { signs[row] = written.semitones }
+    if sound.midi != row.white_key + (signs.get(row) else row.in_key) { @is_refused = true }
+  }
+}
+
 fn Model.end_bar(edit self) {
+  @check_timing()
+  @in_bar.clear()
   @type_column([0, 1, 2, 3, 4, 5, 6, 7, 8].map(index => (index, "|")))
   @clocks = [max(@clocks[0], @clocks[1]); 2]
   @signs.clear()
@@ -96,6 +110,7 @@ fn Model.apply(edit self, stroke: Stroke) {
       if sign is some(written) { @signs[row] = written.semitones }
       midi = row.white_key + (@signs.get(row) else row.in_key)
       var sound = Heard { start: @clocks[voice], voice, midi, length: length.sixteenths }
+      @in_bar.push((sound, row, sign))
       @type_note(voice, row, sign, length, if is_tied { "~" } else { "" })
       if is_tied {
         if length == :half { @end_bar() }
@@ -121,6 +136,11 @@ test "the sounds match the model's" (strokes: List<Stroke>) {
   var model = Model {}
   model.apply(:quarter_rest)
   for stroke in strokes { model.apply(stroke) }
+  model.check_timing()
+  if model.is_refused {
+    expect read_tune(model.text()) fails
+    return
+  }
 
   sounds = sounds_of(read_tune(model.text()))
   expect sounds.map(sound => (sound.start, sound.voice, sound.pitch.midi(), sound.length))
