@@ -1,23 +1,6 @@
 # Notes
 
 ## Open questions
-SPEC.md gives no notation, so the whole of it is our choice. These choices matter most:
-- **Does a stem's direction always choose the voice?** A single melody turns its stems at the middle
-  line, and guessing would hide bars of the wrong length. So stems separate voices only in a tune
-  that says `voices: 2`.
-- **Does an accidental end at the bar line if its note is tied over it?** The tied note keeps its
-  pitch, since it's one sound. Later notes in the new bar go back to the key.
-- **Does an accidental reach the other voice?** Yes, since SPEC.md gives it to the staff position.
-- **Should ledger lines be required between staves?** They're optional, and the widest gap divides
-  two staves. So a low whole note that's nearer to the next staff is read as a high note of that
-  one. If its voice is left out of the other bar, nothing is flagged. Requiring them would stop
-  this, but would refuse tunes that are read today.
-- **Is an empty stretch at either end of a staff a bar?** It's taken for a margin, and so a blank
-  staff is skipped with no flag, unless it has two bar lines. We could flag a blank staff.
-- **Should `r1` fill a bar of any length, as in printed music?** It always lasts a whole note, so
-  it's flagged in 3/4, where a silent bar is `r2.`.
-- **Is a comment line a row?** Between a note and its staff, either answer could give a pitch that
-  wasn't meant, so it's refused there.
 - **Are chords, triplets, repeats, or changes of clef, key or time wanted?** SPEC.md names none of
   them, so they're refused.
 
@@ -32,12 +15,20 @@ SPEC.md gives no notation, so the whole of it is our choice. These choices matte
 8. In a bar that's accepted without a flag, an accidental never changes a note that starts before
    it. It reaches every later note on its row up to the next accidental there, unless that note ends
    a tie.
+9. A silent bar's `r1` is never flagged, and never makes another note early or late.
+10. Whatever `transpose` draws is accepted, with the same starts and lengths.
 
 ## Other rules
+- Stems separate voices only under `voices: 2`.
+- An accidental reaches both voices. A tie carries it over the bar line for that note alone.
+- Ledger lines are optional, and the widest gap divides two staves.
+- A blank staff, or an empty stretch at either end of one, isn't a bar.
+- A line ends with LF or CR LF, and never with a lone CR.
 - The end of a staff ends its last bar, with or without a bar line. A tie may go on to the next
   staff.
 - A title is refused if it isn't UTF-8, or has the U+FFFD that stands for a lost character. A
   comment may hold any bytes.
+- A comment among a staff's rows is refused.
 - A comment may be indented. Between two staves, comments only choose between gaps that have the
   same number of blank lines, and a comment alone is enough of a gap.
 - Lines of dashes that don't begin at the left margin are ledger lines, however many there are.
@@ -58,6 +49,11 @@ SPEC.md gives no notation, so the whole of it is our choice. These choices matte
 - One voice may be left out of a bar. A bar with nothing between its two bar lines is flagged.
 - With a pickup, the first bar is bar 1, and the last may be full or short by the pickup. If one
   voice fills it, the other has to as well.
+- An `r1` with no dots that's the only thing in its voice's bar is a silent bar. It lasts the time
+  signature's length, or the pickup's in bar 1. One on the middle line is judged in each voice
+  separately. Any other `r1`, and any whole note, has its written length.
+- In a last bar that may be short by the pickup, a silent bar is short if the other voice is short
+  by just that much, and is otherwise full.
 - A tied sound is listed in the bar where it starts. Sounds that start together are listed by voice.
 - A time that's halfway between two milliseconds goes to the even one.
 - Pitches have to be in MIDI's range, C-1 to G9, before and after transposing. A tempo or a number
@@ -66,6 +62,7 @@ SPEC.md gives no notation, so the whole of it is our choice. These choices matte
   `--to` goes up if both ways are six semitones. Given together, they have to agree, and neither
   changes major to minor.
 - A transposed note that would need a triple sharp or flat takes a neighboring letter.
-- Redrawing keeps the settings and the beams, but not comments, spacing, double bars, needless
-  accidentals or a lone voice's stem directions. Staves wrap between bars at 80 columns.
+- Redrawing keeps the settings, the beams and a silent bar's `r1`, but not comments, spacing, double
+  bars, needless accidentals or a lone voice's stem directions. Staves wrap between bars at 80
+  columns.
 - Only the first thing that can't be read is reported.

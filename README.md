@@ -72,7 +72,8 @@ above and below its lines.
 
 A staff is five lines of `-` from the left margin, with a row for each space between them. Rows
 above and below go on in the same way, and their ledger lines are optional. Leave blank lines
-between staves: more of them in a row than either staff has among its own rows. Columns only give
+between staves: more of them in a row than either staff has among its own rows. The widest gap
+divides two staves, so a note that's nearer to the next staff is read on that one. Columns only give
 the order of the notes, so space them as you like.
 
 | Mark | How to type it |
