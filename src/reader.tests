@@ -45,6 +45,22 @@ test "bar lines and the ends of staves divide the bars" {
   expect read_tune(on_staff(["O ! O"])).bars.map(bar => bar.place.column) == [1, 5]
 }
 
+test "a blank staff isn't a bar, and nor is an empty stretch at either end of one" {
+  blank = on_staff([each("   ", "  !  ")])
+  expect pitches_in("{blank}\n{on_staff(["    ! O !    "])}\n{blank}") == "F5"
+}
+
+test "a note that's nearer to the next staff is read on that one" {
+  staff = on_staff(["O"])
+  expect pitches_in("{staff}\n     O\n\n\n{staff}") == "F5 C4 | F5"
+  expect pitches_in("{staff}\n\n     O\n\n{staff}") == "F5 | F5 A5"
+}
+
+test "a lone CR doesn't end a line" {
+  expect pitches_in("% In G\r\nkey: G\r\n{on_staff(["O"])}") == "F#5"
+  expect pitches_in("% In G\rkey: G\n{on_staff(["O"])}") == "F5"
+}
+
 test "a beam joins neighboring notes, over any rests" {
   tune = read_tune(on_staff(["|=|======|  |=  |=|", "@ @  r8  @  @   @ @"]))
   expect tune.bars[0].voices[0].map(event => event.note?.is_beamed else false)
