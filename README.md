@@ -86,6 +86,7 @@ the order of the notes, so space them as you like.
 | Accidental | `#`, `b`, `n`, `bb`, and `x` or `##`, just before the head |
 | Tie | `~` just after the head and its dots. It may run on to the next note, behind bar lines and stems. |
 | Rest | `r1`, `r2`, `r4`, `r8`, `r16`, `r32` or `r64` |
+| Silent bar | `r1` alone in its voice's bar, in any time. It lasts what that bar should. |
 | Bar line | `\|` from the top line to the bottom one. It may be doubled. |
 
 With `voices: 2`, stems up are voice 1, stems down are voice 2, and a head with both is in both. A

@@ -1,20 +1,20 @@
 // Finds the bars whose notes and rests don't add up to the time signature.
 import ./problem { Problem }
 import ./rhythm { fraction }
-import ./tune { Bar, Event, Tune, duration, events_of, total_ticks }
+import ./tune { Bar, Event, Tune, events_of, is_silent, time_taken, total_ticks }
 
 // Both are indexes.
 pub data WrongBar { bar: Int, voice: Int }
 
 // A pickup shortens the first bar. The last may then leave that much out, unless a voice fills it.
+// A silent voice goes along with the other.
 fn allowed_ticks(tune: Tune, bar: Int) -> List<Int> {
   full = tune.settings.time.ticks()
   pickup = tune.settings.pickup?.ticks() else return [full]
   if bar == 0 { return [pickup] }
-  if bar < tune.bars.size - 1 or tune.bars[bar].voices.any(events => total_ticks(events) == full) {
-    return [full]
-  }
-
+  is_filled =
+    tune.bars[bar].voices.any(events => not is_silent(events) and total_ticks(events) == full)
+  if bar < tune.bars.size - 1 or is_filled { return [full] }
   [full, full - pickup]
 }
 
@@ -28,9 +28,9 @@ spec fn is_wrong(tune: Tune, bar: Int, voice: Int) -> Bool {
   events = written.voices.get(voice) else return false
   if events.size == 0 and (any other in written.voices { other.size > 0 }) { return false }
 
-  length = events.sum(event => event.value.ticks())
+  length = time_taken(tune, bar, events)
   full = tune.settings.time.ticks()
-  is_filled = any other in written.voices { duration(other) == full }
+  is_filled = any other in written.voices { time_taken(tune, bar, other) == full }
   match tune.settings.pickup {
     some(pickup) if bar == 0 => length != pickup.ticks()
     some(pickup) if bar == tune.bars.size - 1 and not is_filled => length + pickup.ticks() != full
@@ -38,8 +38,10 @@ spec fn is_wrong(tune: Tune, bar: Int, voice: Int) -> Bool {
   }
 }
 
-spec fn end_together(first: [Event], second: [Event]) -> Bool {
-  first.size == 0 or second.size == 0 or duration(first) == duration(second)
+spec fn end_together(tune: Tune, bar: Int, first: [Event], second: [Event]) -> Bool {
+  first.size == 0
+    or second.size == 0
+    or time_taken(tune, bar, first) == time_taken(tune, bar, second)
 }
 
 pub fn wrong_bars(tune: Tune) -> List<WrongBar> {
@@ -48,7 +50,7 @@ pub fn wrong_bars(tune: Tune) -> List<WrongBar> {
 
   // Whatever lengths are allowed, two voices can't get out of step in a bar without a flag.
   claim every bar in 0..tune.bars.size {
-    end_together(events_of(tune.bars[bar], 0), events_of(tune.bars[bar], 1))
+    end_together(tune, bar, events_of(tune.bars[bar], 0), events_of(tune.bars[bar], 1))
       or result.has(WrongBar { bar, voice: 0 })
       or result.has(WrongBar { bar, voice: 1 })
   }
@@ -63,7 +65,7 @@ pub fn wrong_bars(tune: Tune) -> List<WrongBar> {
             and is_wrong(tune, which.bar, which.voice))
       }
 
-      if allowed.has(total_ticks(events)) or is_left_out(bar, voice) { continue }
+      if allowed.has(tune.voice_ticks(index, events)) or is_left_out(bar, voice) { continue }
       wrong.push(WrongBar { bar: index, voice })
     }
   }
@@ -74,7 +76,7 @@ pub fn wrong_bars(tune: Tune) -> List<WrongBar> {
 pub fn WrongBar.problem(self, tune: Tune) -> Problem {
   bar = tune.bars[@bar]
   whose = if bar.voices.size > 1 { ", voice {@voice + 1}" } else { "" }
-  length = fraction(total_ticks(bar.voices[@voice]))
+  length = fraction(tune.voice_ticks(@bar, bar.voices[@voice]))
   allowed = allowed_ticks(tune, @bar).map(fraction).join(" or ")
   bar.place.problem("bar {@bar + 1}{whose} lasts {length}, but should last {allowed}")
 }

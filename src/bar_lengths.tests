@@ -31,11 +31,39 @@ test "each voice is measured by itself, unless it's left out" {
   ]
 }
 
+test "an r1 on the middle line is judged in each voice separately" {
+  expect flagged("voices: 2\ntime: 3/4", ["   !    r4", "", "", "", "r1   r1"])
+    == ["3:6: bar 2, voice 1 lasts 5/4, but should last 3/4"]
+}
+
+// Returns how long each voice lasts in the bar after a pickup, if the first is silent there.
+fn beside_silence(other: Str, ending: Str = "") -> List<Text> {
+  staff = on_staff(["r1 ! r1     {ending}", "", "", "", "", "r1   {other}"])
+  tune = read_tune("voices: 2\ntime: 5/4\npickup: 1/4\n{staff}")
+  tune.bars[1].voices.map(events => fraction(tune.voice_ticks(1, events)))
+}
+
+test "a silent last bar is only short if the other voice is short by the pickup" {
+  expect beside_silence("r2 r2") == ["1", "1"]
+  expect beside_silence("r1 r4") == ["5/4", "5/4"]
+  expect beside_silence("r1") == ["5/4", "5/4"]
+  expect beside_silence("r2") == ["5/4", "1/2"]
+  expect beside_silence("") == ["5/4", "0"]
+  expect beside_silence("r2 r2", ending: "! r1") == ["5/4", "1"]
+}
+
+test "beside a silent voice, the last bar may have either length" {
+  settings = "voices: 2\npickup: 1/4"
+  expect flagged(settings, ["r4 ! r1", "", "", "", "", each("r4   r2.", "r4   r2 r2")]).is_empty()
+  expect flagged(settings, ["r4 ! r1", "", "", "", "", "r4   r2"])
+    == ["3:6: bar 2, voice 2 lasts 1/2, but should last 1 or 3/4"]
+}
+
 test "after a pickup, a voice can't end short while the other fills the last bar" {
   settings = "voices: 2\npickup: 1/4"
-  expect flagged(settings, ["r4 ! r1", "", "", "", "", "r4   r2."])
+  expect flagged(settings, ["r4 ! r2 r2", "", "", "", "", "r4   r2."])
     == ["3:6: bar 2, voice 2 lasts 3/4, but should last 1"]
-  expect flagged(settings, ["r4 ! r2.", "", "", "", "", "r4   r1"])
+  expect flagged(settings, ["r4 ! r2.", "", "", "", "", "r4   r2 r2"])
     == ["3:6: bar 2, voice 1 lasts 3/4, but should last 1"]
   expect flagged(settings, ["r4 ! r2.", "", "", "", "", each("r4   r2.", "r4")]).is_empty()
   expect flagged(settings, ["r4 ! r1", "", "", "", "", each("r4   r1", "r4")]).is_empty()

@@ -2,7 +2,7 @@
 import ./pitch { Alteration }
 import ./settings { Settings }
 import ./staff { Cell, middle_line }
-import ./tune { Bar, Event }
+import ./tune { Bar, Event, total_ticks }
 
 // `sign` is the accidental to draw before the head, or is empty.
 pub data Glyph { voice: Int, event: Event, cell: Cell, sign: Text = "" }
@@ -93,6 +93,11 @@ fn into_columns(take together: List<Glyph>) -> List<List<Glyph>> {
 // Longer waits get more room, though less than in proportion, as in printed music.
 fn room_for(ticks: Int) -> Int { max(4, 2 + ticks.isqrt() / 2) }
 
+// A silent bar gets a whole rest's room, however long it lasts.
+fn written_ticks(bar: Bar) -> Int {
+  bar.voices.map(events => total_ticks(events)).max() else panic("a tune has at least one voice")
+}
+
 // `open_ties` says for each voice whether its latest note is tied.
 pub fn lay_out(bar: Bar, settings: Settings, edit open_ties: [Bool]) -> BarLayout {
   var timed = in_time_order(bar, settings, edit open_ties)
@@ -110,7 +115,12 @@ pub fn lay_out(bar: Bar, settings: Settings, edit open_ties: [Bool]) -> BarLayou
       }
     }
 
-    next_start = if moments.get(index + 1) is some(next) { next[0].start } else { bar.ticks() }
+    next_start = if moments.get(index + 1) is some(next) {
+      next[0].start
+    } else {
+      written_ticks(bar)
+    }
+
     column = max(column, latest_head + room_for(next_start - moment[0].start))
   }
 

@@ -1,7 +1,7 @@
 // Works out when each note of a tune sounds, and writes the list.
 import ./pitch { Pitch }
 import ./rhythm { Count, fraction, seconds }
-import ./tune { Bar, Event, Tune, duration, events_of, longest }
+import ./tune { Bar, Event, Tune, duration, events_of, length_of_bar }
 
 // Voices and bars count from 1, and times are in ticks.
 pub data Sound { voice: Int, bar: Int, start: Int, length: Int, pitch: Pitch }
@@ -15,19 +15,22 @@ spec fn notes_in_bars(bars: [Bar], voice: Int) -> Int {
   bars.sum(bar => notes_in(events_of(bar, voice)))
 }
 
-spec fn length_of_bars(bars: [Bar]) -> Int { bars.sum(bar => longest(bar.voices)) }
+spec fn time_before(tune: Tune, bar: Int) -> Int {
+  range_list(0, bar).sum(earlier => length_of_bar(tune, earlier))
+}
 
 // Says that a voice's event, if it's a note, is in `notes` after just the notes that precede it. It
 // starts when the earlier bars have ended, and then the voice's earlier notes and rests in its bar.
-spec fn is_listed(notes: [TimedNote], bars: [Bar], voice: Int, bar: Int, at: Int) -> Bool {
-  written = bars.get(bar) else return false
+spec fn is_listed(notes: [TimedNote], tune: Tune, voice: Int, bar: Int, at: Int) -> Bool {
+  written = tune.bars.get(bar) else return false
   events = events_of(written, voice)
   event = events.get(at) else return false
   note = event.note else return true
-  timed = notes.get(notes_in_bars(bars[..bar], voice) + notes_in(events[..at])) else return false
+  timed =
+    notes.get(notes_in_bars(tune.bars[..bar], voice) + notes_in(events[..at])) else return false
   timed.sound.voice == voice + 1
     and timed.sound.bar == bar + 1
-    and timed.sound.start == length_of_bars(bars[..bar]) + duration(events[..at])
+    and timed.sound.start == time_before(tune, bar) + duration(events[..at])
     and timed.sound.length == event.value.ticks()
     and timed.sound.pitch == note.pitch
     and timed.is_tied == note.is_tied
@@ -47,9 +50,7 @@ fn timed_notes(tune: Tune, voice: Int) -> List<TimedNote> {
   // Every note of the voice is there once, in order, and nothing else is.
   claim result.size == notes_in_bars(tune.bars, voice)
   claim every bar in 0..tune.bars.size {
-    every at in 0..events_of(tune.bars[bar], voice).size {
-      is_listed(result, tune.bars, voice, bar, at)
-    }
+    every at in 0..events_of(tune.bars[bar], voice).size { is_listed(result, tune, voice, bar, at) }
   }
 
   // Each ends before the next begins.
@@ -58,7 +59,7 @@ fn timed_notes(tune: Tune, voice: Int) -> List<TimedNote> {
 
   var notes = List<TimedNote>(), bar_start = 0
   for index, bar in tune.bars {
-    invariant bar_start == length_of_bars(tune.bars[..index])
+    invariant bar_start == time_before(tune, index)
     invariant notes.size == notes_in_bars(tune.bars[..index], voice)
 
     var start = bar_start
@@ -69,11 +70,11 @@ fn timed_notes(tune: Tune, voice: Int) -> List<TimedNote> {
         == notes_in_bars(tune.bars[..index], voice) + notes_in(bar.voices[voice][..next])
       invariant every done in 0..index {
         every at in 0..events_of(tune.bars[done], voice).size {
-          is_listed(notes, tune.bars, voice, done, at)
+          is_listed(notes, tune, voice, done, at)
         }
       }
 
-      invariant every at in 0..next { is_listed(notes, tune.bars, voice, index, at) }
+      invariant every at in 0..next { is_listed(notes, tune, voice, index, at) }
 
       length = event.value.ticks()
       if event.note is some(note) {
@@ -84,7 +85,7 @@ fn timed_notes(tune: Tune, voice: Int) -> List<TimedNote> {
       start += length
     }
 
-    bar_start += bar.ticks()
+    bar_start += tune.bar_ticks(index)
   }
 
   notes

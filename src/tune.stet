@@ -55,20 +55,62 @@ pub spec fn duration(events: [Event]) -> Int { events.sum(event => event.value.t
 
 pub fn total_ticks(events: [Event]) -> Int { events.sum(event => event.value.ticks()) }
 
-pub spec fn longest(voices: [List<Event>]) -> Int {
-  claim every events in voices { duration(events) <= result }
-  claim result == 0 or any events in voices { duration(events) == result }
-  claim result >= 0
-
-  last = voices.last() else return 0
-  max(duration(last), longest(voices[..voices.size - 1]))
+pub spec fn is_lone_whole_rest(events: [Event]) -> Bool {
+  events is [only] and only.note is none and only.value.shape == :whole and only.value.dots == 0
 }
 
-// A bar lasts as long as it's written, even if that's wrong, and its voices all start together.
-pub fn Bar.ticks(self) -> Int {
-  claim result == longest(@voices)
+// How long one of a bar's voices lasts. A lone whole rest lasts what the bar should.
+pub spec fn time_taken(tune: Tune, bar: Int, events: [Event]) -> Int {
+  if not is_lone_whole_rest(events) { return duration(events) }
+  full = tune.settings.time.ticks()
+  match tune.settings.pickup {
+    some(pickup) if bar == 0 => pickup.ticks()
+    some(pickup)
+      if bar == tune.bars.size - 1 and any other in tune.bars[bar].voices {
+        not is_lone_whole_rest(other) and duration(other) + pickup.ticks() == full
+      } => full - pickup.ticks()
+    else => full
+  }
+}
 
-  @voices.map(events => total_ticks(events)).max() else panic("a tune has at least one voice")
+// As in printed music, this marks a silent bar in any time.
+pub fn is_silent(events: [Event]) -> Bool {
+  events == [Event { value: Value { shape: :whole }, note: none }]
+}
+
+// `events` is one of the bar's voices.
+pub fn Tune.voice_ticks(self, bar: Int, events: [Event]) -> Int {
+  claim result == time_taken(self, bar, events)
+
+  if not is_silent(events) { return total_ticks(events) }
+  full = @settings.time.ticks()
+  pickup = @settings.pickup?.ticks() else return full
+  if bar == 0 { return pickup }
+  ends_short = bar == @bars.size - 1
+    and @bars[bar].voices.any(other => not is_silent(other) and total_ticks(other) == full - pickup)
+  if ends_short { full - pickup } else { full }
+}
+
+spec fn longest(lengths: [Int]) -> Int {
+  claim every length in lengths { length <= result }
+  claim result == 0 or lengths.has(result)
+  claim result >= 0
+
+  last = lengths.last() else return 0
+  max(last, longest(lengths[..lengths.size - 1]))
+}
+
+pub spec fn length_of_bar(tune: Tune, bar: Int) -> Int {
+  written = tune.bars.get(bar) else return 0
+  longest(written.voices.map(events => time_taken(tune, bar, events)))
+}
+
+// A bar lasts as long as its longer voice, even if that's wrong, and its voices all start together.
+pub fn Tune.bar_ticks(self, bar: Int) -> Int {
+  claim result == length_of_bar(self, bar)
+
+  @bars[bar].voices.map(events => @voice_ticks(bar, events)).max()
+    else panic("a tune has at least one voice")
 }
 
 pub fn Tune.is_same_music(self, other: Tune) -> Bool {

@@ -50,6 +50,7 @@ type Typist {
   bar: Int = 1,
   bar_start: Int = 0,
   clocks: [Int; 2] = [0, 0],
+  began_with_r1: [Bool; 2] = [false, false],
   signs: Map<Int, Int> = Map(),
   held: [Held?; 2] = [none, none],
   heard: List<Heard> = [],
@@ -92,6 +93,7 @@ fn Typist.type_rest(edit self, voices: [Int], shape: Int, dots: Int) -> Int {
 
   @write(row, @column, "r{1 << shape}{".".repeat(dots)}")
   for voice in voices {
+    if @clocks[voice] == 0 and shape == 0 and dots == 0 { @began_with_r1[voice] = true }
     @clocks[voice] += length_of(shape, dots)
     @held[voice] = none
   }
@@ -259,23 +261,47 @@ fn Typist.proofread(edit self) {
   }
 }
 
-// Types a bar that should have one of the `allowed` lengths, and returns what's wrong with it. If a
-// voice has the first of them, the other has to have it too.
-fn Typist.type_bar(edit self, allowed: [Int]) -> List<Text> {
-  for _ in 0..@rng.between(if @bar == 1 { 1 } else { 0 }, 5) { @type_figure() }
-  for voice in 0..@voices {
-    if @one_in(2) { continue }
-    goal = allowed[@rng.below(allowed.size)]
-    for shape in 0..7 {
-      while @clocks[voice] + length_of(shape, 0) <= goal { _ = @type_rest([voice], shape, 0) }
-    }
+// Half of the time, this adds rests to a voice until it has one of the `allowed` lengths.
+fn Typist.fill_up(edit self, voice: Int, allowed: [Int]) {
+  if @one_in(2) { return }
+  goal = allowed[@rng.below(allowed.size)]
+  for shape in 0..7 {
+    while @clocks[voice] + length_of(shape, 0) <= goal { _ = @type_rest([voice], shape, 0) }
+  }
+}
+
+// Types an r1 in one voice or both. Whatever follows it may keep it from being a silent bar.
+fn Typist.type_whole_rest(edit self, allowed: [Int]) {
+  voice = @rng.below(@voices)
+  _ = @type_rest(if @voices == 2 and @one_in(2) { [0, 1] } else { [voice] }, 0, 0)
+  other = @voices - 1 - voice
+  if @one_in(2) {
+    _ = @type_note([other])
+    @move_on()
   }
 
-  if @voices == 2 and (@is_crowded or @one_in(3)) { @even_out() }
+  @fill_up(other, allowed)
+}
+
+// Types a bar that should have one of the `allowed` lengths, and returns what's wrong with it. If a
+// voice has the first of them, the other has to have it too, unless that's a silent bar.
+fn Typist.type_bar(edit self, allowed: [Int]) -> List<Text> {
+  if @one_in(6) {
+    @type_whole_rest(allowed)
+  } else {
+    for _ in 0..@rng.between(if @bar == 1 { 1 } else { 0 }, 5) { @type_figure() }
+    for voice in 0..@voices { @fill_up(voice, allowed) }
+    if @voices == 2 and (@is_crowded or @one_in(3)) { @even_out() }
+  }
+
+  silent = [0, 1].filter(voice => @began_with_r1[voice] and @clocks[voice] == 256)
+  for voice in silent { @clocks[voice] = 0 }
+  choices = if @clocks.has(allowed[0]) { allowed[..1] } else { allowed }
+  silence = allowed.first_where(length => @clocks.has(length)) else allowed[0]
+  for voice in silent { @clocks[voice] = silence }
   if @clocks[0] == @clocks[1] { @proofread() }
 
   longest = max(@clocks[0], @clocks[1])
-  choices = if @clocks.has(allowed[0]) { allowed[..1] } else { allowed }
   var messages = List<Text>()
   for voice in 0..@voices {
     length = @clocks[voice]
@@ -289,6 +315,7 @@ fn Typist.type_bar(edit self, allowed: [Int]) -> List<Text> {
   @bar += 1
   @bar_start += longest
   @clocks = [0, 0]
+  @began_with_r1 = [false, false]
   @signs.clear()
   @heads.clear()
   messages
