@@ -28,6 +28,7 @@ def type_staff(bars, rng):
         cells.update({(position, at + offset): symbol for offset, symbol in enumerate(text)})
 
     for _ in range(bars):
+        heads = []
         for tip, toward_head in [(TOP, -1), (BOTTOM, 1)] * 4:
             beat, previous_stem, tied_row = rng.choice(BEATS), None, None
             for index, (flags, dots) in enumerate(beat):
@@ -39,6 +40,7 @@ def type_staff(bars, rng):
                 row, sign = tied_row, ""
                 if row is None:
                     row, sign = rng.randint(-5, 13), rng.choice(["", "", "#", "b", "n", "x", "bb"])
+                    heads.append((row, tip, column, sign))
                     sounds += 1
 
                 tied_row = row if index + 1 < len(beat) and rng.random() < 0.3 else None
@@ -49,6 +51,14 @@ def type_staff(bars, rng):
                 if previous_stem is not None:
                     write(tip, previous_stem + 1, "=" * (column - previous_stem - 1))
                 previous_stem, column = column, column + 8
+
+        # The voices aren't lined up within a beat, so on a row that both use and that has an
+        # accidental, every note gets its own.
+        signed = {row for row, _, _, sign in heads if sign}
+        used = {(row, tip) for row, tip, _, _ in heads}
+        for row, _, at, sign in heads:
+            if not sign and row in signed and {(row, TOP), (row, BOTTOM)} <= used:
+                write(row, at - 1, "n")
 
         for position in range(9):
             write(position, column, "|")
