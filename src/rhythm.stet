@@ -61,18 +61,18 @@ pub fn Meter.from_name(name: Str) -> Meter? {
 
 pub fn parse_count(digits: Str) -> Count? { Count.of(try digits.parse_digits(10)) }
 
-// `tempo` is in quarter notes a minute.
-fn to_milliseconds(ticks: Int, tempo: Count) -> Int {
+// `tempo` is in quarter notes a minute. Long silent bars can take the answer beyond an Int.
+fn to_milliseconds(ticks: Int, tempo: Count) -> i128 {
   // It's within half a millisecond of the exact time. At a tempo of 1, a whole note takes 4
   // minutes.
   claim 2 * (result * tempo * ticks_per_whole - ticks * 4 * 60_000).abs() <= tempo * ticks_per_whole
 
-  ticks.mul_div(60_000, tempo * Shape.quarter.ticks(), :half_even)
-    else panic("no tune that fits in memory lasts that long")
+  (i128(ticks) * 60_000).div_round(tempo * Shape.quarter.ticks(), :half_even)
+    else panic("a tempo is never 0")
 }
 
 // Writes a time in seconds, to the nearest millisecond.
 pub fn seconds(ticks: Int, tempo: Count) -> Text {
   milliseconds = to_milliseconds(ticks, tempo)
-  "{milliseconds / 1000}.{(milliseconds % 1000).zero_pad(3)}"
+  "{milliseconds / 1000}.{Int(milliseconds % 1000).zero_pad(3)}"
 }

@@ -26,3 +26,7 @@ test "seconds follow the tempo" {
   expect seconds(256, 120) == "2.000"
   expect seconds(64, 90) == "0.667"
 }
+
+test "the latest time at the slowest tempo is still exact" {
+  expect seconds(Int.max_value(), 1) == "8646911284551352319.062"
+}

@@ -71,9 +71,11 @@ def type_staff(bars, rng):
     return "\n".join(rows), sounds
 
 
-def run(text, *arguments):
+def run(text, *arguments, exit_code=0):
     command = [os.environ["PROGRAM"], *arguments]
-    return subprocess.run(command, input=text, stdout=subprocess.PIPE, text=True, check=True).stdout
+    done = subprocess.run(command, input=text, stdout=subprocess.PIPE, text=True)
+    assert done.returncode == exit_code
+    return done.stdout
 
 
 def sounds_in(text, semitones):
@@ -91,3 +93,13 @@ expected = sounds_in(tune, 6)
 assert len(expected) == sum(sounds for _, sounds in staves)
 assert all(Fraction(sound[2]) // 1 == int(sound[1]) - 1 for sound in expected)
 assert sounds_in(run(tune, "transpose", "--by", "6"), 0) == expected
+
+# Silent bars can be very long. The note after these is flagged, and starts later than 2^63 ms.
+SILENT = 10 * BARS
+cells = ["--", "  ", "--", "r1", "--", "  ", "--", "  ", "--"]
+rows = [f"|{cell}" * SILENT + f"|{cell.replace('r1', 'O')}" for cell in cells]
+tune = "time: 1000000000/1\ntempo: 1\n" + "\n".join(rows)
+moved = run(tune, "transpose", "--by", "2", exit_code=1)
+assert moved.count("r1") == SILENT
+for text in tune, moved:
+    assert run(text, "notes", exit_code=1).split("\t")[-2] == f"{SILENT * 240 * 10**9}.000"
