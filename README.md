@@ -125,6 +125,8 @@ rows of the note list, or with the transposed tune. They cover every call that r
 - A time is turned into the nearest millisecond.
 - A voice's bar is picked for flagging if its length is wrong, and only then. If two voices have
   different lengths in a bar, and neither is left out, at least one of them is picked.
+- A silent bar's `r1` lasts what its bar should, and is never picked for flagging. A bar that isn't
+  picked moves the later notes on by just the time signature's length, or the pickup's.
 - Transposing moves every MIDI number by the same semitones, takes the key's tonic along, and leaves
   lengths, rests, ties, beams, bars and voices as they were. A move is refused if it leaves MIDI's
   range or can't lead to the key that was asked for, and only then.
@@ -147,4 +149,5 @@ The tests have two models that share no code with the program. A typist (src/typ
 random tunes in every clef and key, and says exactly what should be printed for them. A plain second
 reader (src/plain_reader.tests) has to agree with the program on typed, drawn and damaged tunes, and
 on each mark added to each cell of one tune. Both follow this page, so they can't show that the
-notation itself is what's wanted. A tune of 4,000 dense bars also goes through the built program.
+notation itself is what's wanted. A tune of 4,000 dense bars also goes through the built program,
+and so does one of 40,000 silent bars.

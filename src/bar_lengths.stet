@@ -1,7 +1,10 @@
 // Finds the bars whose notes and rests don't add up to the time signature.
 import ./problem { Problem }
 import ./rhythm { fraction }
-import ./tune { Bar, Event, Tune, events_of, is_silent, time_taken, total_ticks }
+import ./tune {
+  Bar, Event, Tune, events_of, is_lone_whole_rest, is_silent, length_of_bar, time_taken,
+  total_ticks,
+}
 
 // Both are indexes.
 pub data WrongBar { bar: Int, voice: Int }
@@ -53,6 +56,20 @@ pub fn wrong_bars(tune: Tune) -> List<WrongBar> {
     end_together(tune, bar, events_of(tune.bars[bar], 0), events_of(tune.bars[bar], 1))
       or result.has(WrongBar { bar, voice: 0 })
       or result.has(WrongBar { bar, voice: 1 })
+  }
+
+  // A silent bar is never flagged, whatever the other voice has.
+  claim every which in result {
+    tune.bars.get(which.bar) is some(bar)
+      and (bar.voices.size > 2 or not is_lone_whole_rest(events_of(bar, which.voice)))
+  }
+
+  // A bar that has no flag, silent or not, makes no later note early or late.
+  claim every bar in 0..tune.bars.size - 1 {
+    meter = if bar == 0 { tune.settings.pickup else tune.settings.time } else { tune.settings.time }
+    tune.bars[bar].voices.size == 0
+      or (any voice in 0..tune.bars[bar].voices.size { result.has(WrongBar { bar, voice }) })
+      or length_of_bar(tune, bar) == meter.ticks()
   }
 
   var wrong = List<WrongBar>()

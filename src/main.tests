@@ -265,8 +265,9 @@ test "transpose moves what the typist meant, and flags the same bars" (
   seed: u32,
   bars: BarCount,
   semitones: SmallMove,
+  is_crowded: Bool,
 ) with scenarios {
-  typed = type_tune(seed, bars)
+  typed = type_tune(seed, bars, is_crowded)
   with_tool(() => {
     moved = run_command("transpose --by {semitones}", input: typed.text)
     expect moved.stderr == typed.complaints

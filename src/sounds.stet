@@ -1,7 +1,7 @@
 // Works out when each note of a tune sounds, and writes the list.
 import ./pitch { Pitch }
 import ./rhythm { Count, fraction, seconds }
-import ./tune { Bar, Event, Tune, duration, events_of, length_of_bar }
+import ./tune { Bar, Event, Tune, duration, events_of, length_of_bar, time_taken }
 
 // Voices and bars count from 1, and times are in ticks.
 pub data Sound { voice: Int, bar: Int, start: Int, length: Int, pitch: Pitch }
@@ -62,9 +62,12 @@ fn timed_notes(tune: Tune, voice: Int) -> List<TimedNote> {
     invariant bar_start == time_before(tune, index)
     invariant notes.size == notes_in_bars(tune.bars[..index], voice)
 
+    prove time_taken(tune, index, events_of(bar, voice)) <= length_of_bar(tune, index)
+
     var start = bar_start
     for next, event in bar.voices[voice] {
       invariant every note in notes { note.sound.voice == voice + 1 and ends_by(note.sound, start) }
+      invariant every note in notes { ends_by(note.sound, bar_start + length_of_bar(tune, index)) }
       invariant start == bar_start + duration(bar.voices[voice][..next])
       invariant notes.size
         == notes_in_bars(tune.bars[..index], voice) + notes_in(bar.voices[voice][..next])
