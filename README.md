@@ -112,9 +112,9 @@ rows of the note list, or with the transposed tune. They cover every call that r
   count the piano's keys from middle C, which is 60. Keys follow the order of sharps and flats.
 - A note takes the nearest accidental to its left on its row in its bar, or else the key's, unless
   it ends a tie. Then it has the pitch of the note that it's tied to. No tie is left open.
-- If two voices have the same length in a bar that's accepted, each note that doesn't end a tie has
-  the accidental that sounded last on its row, or else the key's. The timing check only refuses a
-  bar that has a note which doesn't.
+- If two voices have the same written length in a bar that's accepted, each note has the accidental
+  that sounded last on its row, or else the key's, unless it ends a tie. A bar is only refused for
+  its timing if a note breaks that rule.
 
 **Proved, of a tune that has been read:**
 - Dots and time signatures give exact lengths.

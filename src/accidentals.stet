@@ -2,10 +2,6 @@
 import ./marks { Mark }
 import ./pitch { Alteration, Clef, Key, Pitch }
 
-pub spec fn sign_at(mark: Mark, position: Int) -> Alteration? {
-  if mark.cell.position == position { mark.head?.sign } else { none }
-}
-
 // The accidental that was written last at a staff position, in either voice.
 pub spec fn latest_sign(marks: [Mark], position: Int) -> Alteration? {
   last = marks.last() else return none

@@ -1,7 +1,7 @@
 // Works out when each note of a tune sounds, and writes the list.
 import ./pitch { Pitch }
 import ./rhythm { Count, fraction, seconds }
-import ./tune { Bar, Event, Tune, duration, events_of, length_of_bar, time_taken }
+import ./tune { Bar, Event, Tune, duration, events_of, length_of_bar }
 
 // Voices and bars count from 1, and times are in ticks.
 pub data Sound { voice: Int, bar: Int, start: Int, length: Int, pitch: Pitch }
@@ -61,8 +61,6 @@ fn timed_notes(tune: Tune, voice: Int) -> List<TimedNote> {
   for index, bar in tune.bars {
     invariant bar_start == time_before(tune, index)
     invariant notes.size == notes_in_bars(tune.bars[..index], voice)
-
-    prove time_taken(tune, index, events_of(bar, voice)) <= length_of_bar(tune, index)
 
     var start = bar_start
     for next, event in bar.voices[voice] {

@@ -1,7 +1,7 @@
 // Takes a bar of two voices in order of time, which needn't be its order on the page.
-import ./accidentals { is_pitch_of_last, latest_sign, pitches_in_bar, sign_at }
+import ./accidentals { is_pitch_of_last, latest_sign, pitches_in_bar }
 import ./marks { Mark }
-import ./pitch { Clef, Key, Pitch }
+import ./pitch { Alteration, Clef, Key, Pitch }
 
 // How long a voice's marks last. A rest on the middle line is in both voices.
 spec fn time_in_voice(marks: [Mark], voice: Int) -> Int {
@@ -130,7 +130,11 @@ fn time_order(marks: [Mark], cues: [Cue]) -> List<Int> {
   order
 }
 
-// The rank of the last mark before `count` that has an accidental at a position, or else -1.
+spec fn sign_at(mark: Mark, position: Int) -> Alteration? {
+  if mark.cell.position == position { mark.head?.sign } else { none }
+}
+
+// The index of the last mark before `count` that has an accidental at a position, or else -1.
 spec fn last_signed(marks: [Mark], count: Int, position: Int) -> Int {
   require 0 <= count <= marks.size
   claim -1 <= result < count
@@ -169,8 +173,6 @@ proof fn sorting_follows_timing(
   prove every other in 0..marks.size {
     if can_reach(marks, other, order[rank]) { last >= 0 and is_no_later(marks, other, order[last]) }
   }
-
-  prove last < 0 or can_reach(marks, order[last], order[rank])
 }
 
 // Returns the pitch that each mark would have if they'd been typed in `order`.
