@@ -1,8 +1,8 @@
 # Notes
 
 ## Open questions
-- **Are chords, triplets, repeats, or changes of clef, key or time wanted?** SPEC.md names none of
-  them, so they're refused.
+- **Are chords, repeats, or changes of clef, key or time wanted?** SPEC.md names none of them, so
+  they're refused.
 
 ## Rules that must always hold
 1. A note sounds at the pitch that its row, the clef and the key give it.
@@ -16,7 +16,9 @@
    it. It reaches every later note on its row up to the next accidental there, unless that note ends
    a tie.
 9. A silent bar's `r1` is never flagged, and never makes another note early or late.
-10. Whatever `transpose` draws is accepted, with the same starts and lengths.
+10. Whatever `transpose` draws is accepted, with the same tuplets, starts and lengths.
+11. A note or rest that a tuplet's bracket covers lasts exactly M/N of its written length. Only the
+    seconds are ever rounded, so later notes never drift, however long the tune is.
 
 ## Other rules
 - Stems separate voices only under `voices: 2`.
@@ -45,13 +47,24 @@
 - A mark that only repeats what's there is accepted, and changes nothing: a needless accidental, a
   second flag or stub on one row of a stem, or a whole note's one colon in a tune that has one
   voice.
+- A bracket's row belongs to a staff as a note's does. Its dashes aren't a ledger line, and the `:`
+  of its ratio isn't a whole note's.
+- A head or rest that's in both voices is judged in each separately, so a bracket may cover it in
+  just one. Ties and beams may run into, out of and between tuplets.
+- Bars, flags and the timing of a duet's accidentals all go by real starts and lengths.
+- A bracket is refused at its `[` if it isn't closed, has anything between its ends but dashes,
+  spaces and one valid number or ratio, is on a row from the top line to the bottom one, spans a bar
+  line's column, or covers nothing. One that meets another `[` before its `]` isn't closed.
+- If two brackets of one voice share a column, the message points to the one that begins further
+  right, or to the lower if they begin together.
+- A `]`, a number or a dash that's outside any bracket is judged by itself, at its own place.
 - A bar lasts as long as its longer voice, even if that's wrong, and both voices start it together.
 - One voice may be left out of a bar. A bar with nothing between its two bar lines is flagged.
 - With a pickup, the first bar is bar 1, and the last may be full or short by the pickup. If one
   voice fills it, the other has to as well.
-- An `r1` with no dots that's the only thing in its voice's bar is a silent bar. It lasts the time
-  signature's length, or the pickup's in bar 1. One on the middle line is judged in each voice
-  separately. Any other `r1`, and any whole note, has its written length.
+- An `r1` with no dots and no bracket that's the only thing in its voice's bar is a silent bar. It
+  lasts the time signature's length, or the pickup's in bar 1. One on the middle line is judged in
+  each voice separately. Any other `r1`, and any whole note, lasts as any other value does.
 - In a last bar that may be short by the pickup, a silent bar is short if the other voice is short
   by just that much, and is otherwise full.
 - A tied sound is listed in the bar where it starts. Sounds that start together are listed by voice.
@@ -65,4 +78,7 @@
 - Redrawing keeps the settings, the beams and a silent bar's `r1`, but not comments, spacing, double
   bars, needless accidentals or a lone voice's stem directions. Staves wrap between bars at 80
   columns.
+- A redrawn bracket has dashes, and its number near the middle, in the short form if there is one.
+  Voice 2's are below the staff and all others above, on the nearest row that clears everything in
+  their columns. Neighboring tuplets stay separate.
 - Only the first thing that can't be read is reported.
