@@ -94,6 +94,6 @@ pub fn WrongBar.problem(self, tune: Tune) -> Problem {
   bar = tune.bars[@bar]
   whose = if bar.voices.size > 1 { ", voice {@voice + 1}" } else { "" }
   length = fraction(tune.voice_ticks(@bar, bar.voices[@voice]))
-  allowed = allowed_ticks(tune, @bar).map(fraction).join(" or ")
+  allowed = allowed_ticks(tune, @bar).map(ticks => fraction(ticks)).join(" or ")
   bar.place.problem("bar {@bar + 1}{whose} lasts {length}, but should last {allowed}")
 }

@@ -1,5 +1,6 @@
 // Decides where a bar's notes and rests go, and which notes need an accidental.
 import ./pitch { Alteration }
+import ./rhythm { ticks_per_256th }
 import ./settings { Settings }
 import ./staff { Cell, middle_line }
 import ./tune { Bar, Event, total_ticks }
@@ -91,7 +92,7 @@ fn into_columns(take together: List<Glyph>) -> List<List<Glyph>> {
 }
 
 // Longer waits get more room, though less than in proportion, as in printed music.
-fn room_for(ticks: Int) -> Int { max(4, 2 + ticks.isqrt() / 2) }
+fn room_for(ticks: Int) -> Int { max(4, 2 + (ticks / ticks_per_256th).isqrt() / 2) }
 
 // A silent bar gets a whole rest's room, however long it lasts.
 fn written_ticks(bar: Bar) -> Int {

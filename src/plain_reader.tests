@@ -1,10 +1,10 @@
 // A slow second reader, written from README.md and NOTES.md. It asks of each character in turn what
 // it's there for, and imports none of the program. It takes the settings to be valid.
-import ./theory { Heard, in_key, key_name, letter_at }
+import ./theory { Heard, in_key, key_name, letter_at, whole }
 
 pub data Unreadable {}
 
-// A rest has no pitch. `length` is in 256ths of a whole note.
+// A rest has no pitch.
 pub data PlainEvent { length: Int, pitch: Text?, is_tied: Bool = false, is_beamed: Bool = false }
 
 fn need(holds: Bool) {
@@ -99,7 +99,7 @@ fn Grid.rest_at(self, row: Int, column: Int) -> Item {
   digits = @beside(row, column, 1, "0123456789")
   denominator = digits.to_int() else 0
   need([1, 2, 4, 8, 16, 32, 64].has(denominator))
-  length = dotted(256 / denominator, @beside(row, column + digits.size, 1, "."))
+  length = dotted(whole / denominator, @beside(row, column + digits.size, 1, "."))
   Item { row, column, way: (row - 4).sign(), length }
 }
 
@@ -116,7 +116,7 @@ fn Grid.note_at(self, row: Int, column: Int, way: Int) -> Item {
   (has_stem, is_filled) = (at != row + way, @at(row, column) is '@' | '*')
   need(if is_filled { has_stem and halvings <= 4 } else { halvings == 0 })
   dots = @beside(row, column, 1, ".")
-  length = dotted(if is_filled { 64 >> halvings } else if has_stem { 128 } else { 256 }, dots)
+  length = dotted(whole >> (if is_filled { 2 + halvings } else if has_stem { 1 } else { 0 }), dots)
   sign: Int? = match @beside(row, column, -1, "#bnx") {
     "" => none
     "bb" => -2

@@ -1,7 +1,12 @@
 // Note values, and the exact lengths that they stand for.
 
-// Time is counted in ticks. One is what the second dot adds to a 64th, so nothing is ever rounded.
-pub const ticks_per_whole = 256
+// Time is counted in ticks, so that nothing is ever rounded. The second dot adds a 256th to a 64th,
+// and 2,520 is the least number that a tuplet can divide by each of 2 to 9.
+pub const ticks_per_256th = 2520
+pub const ticks_per_whole = 256 * ticks_per_256th
+
+// Ticks since a tune began. A bar's fit in an Int, but those of many long silent bars don't.
+pub type Time = i128
 
 // `flags` is also the number of beams.
 pub table Shape | denominator: Int | flags: Int {
@@ -34,8 +39,8 @@ pub fn Value.ticks(self) -> ValueTicks {
 }
 
 // Writes a time as a fraction of a whole note, in lowest terms, such as "3/8" or "2".
-pub fn fraction(ticks: Int) -> Text {
-  common = ticks.gcd(ticks_per_whole)
+pub fn fraction(ticks: Time) -> Text {
+  common = Int(ticks % ticks_per_whole).gcd(ticks_per_whole)
   if common == ticks_per_whole { return "{ticks / common}" }
   "{ticks / common}/{ticks_per_whole / common}"
 }
@@ -62,17 +67,17 @@ pub fn Meter.from_name(name: Str) -> Meter? {
 pub fn parse_count(digits: Str) -> Count? { Count.of(try digits.parse_digits(10)) }
 
 // `tempo` is in quarter notes a minute. Long silent bars can take the answer beyond an Int.
-fn to_milliseconds(ticks: Int, tempo: Count) -> i128 {
+fn to_milliseconds(ticks: Time, tempo: Count) -> i128 {
   // It's within half a millisecond of the exact time. At a tempo of 1, a whole note takes 4
   // minutes.
   claim 2 * (result * tempo * ticks_per_whole - ticks * 4 * 60_000).abs() <= tempo * ticks_per_whole
 
-  (i128(ticks) * 60_000).div_round(tempo * Shape.quarter.ticks(), :half_even)
+  (ticks * 60_000).div_round(tempo * Shape.quarter.ticks(), :half_even)
     else panic("a tempo is never 0")
 }
 
 // Writes a time in seconds, to the nearest millisecond.
-pub fn seconds(ticks: Int, tempo: Count) -> Text {
+pub fn seconds(ticks: Time, tempo: Count) -> Text {
   milliseconds = to_milliseconds(ticks, tempo)
   "{milliseconds / 1000}.{Int(milliseconds % 1000).zero_pad(3)}"
 }

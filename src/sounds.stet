@@ -1,10 +1,10 @@
 // Works out when each note of a tune sounds, and writes the list.
 import ./pitch { Pitch }
-import ./rhythm { Count, fraction, seconds }
+import ./rhythm { Count, Time, fraction, seconds }
 import ./tune { Bar, Event, Tune, duration, events_of, length_of_bar }
 
 // Voices and bars count from 1, and times are in ticks.
-pub data Sound { voice: Int, bar: Int, start: Int, length: Int, pitch: Pitch }
+pub data Sound { voice: Int, bar: Int, start: Time, length: Int, pitch: Pitch }
 
 // What one written note would sound by itself.
 data TimedNote { sound: Sound, is_tied: Bool }
@@ -36,7 +36,7 @@ spec fn is_listed(notes: [TimedNote], tune: Tune, voice: Int, bar: Int, at: Int)
     and timed.is_tied == note.is_tied
 }
 
-spec fn ends_by(sound: Sound, time: Int) -> Bool {
+spec fn ends_by(sound: Sound, time: Time) -> Bool {
   sound.length > 0 and sound.start + sound.length <= time
 }
 
@@ -57,7 +57,7 @@ fn timed_notes(tune: Tune, voice: Int) -> List<TimedNote> {
   claim are_in_turn(result)
   claim every note in result { note.sound.voice == voice + 1 }
 
-  var notes = List<TimedNote>(), bar_start = 0
+  var notes = List<TimedNote>(), bar_start: Time = 0
   for index, bar in tune.bars {
     invariant bar_start == time_before(tune, index)
     invariant notes.size == notes_in_bars(tune.bars[..index], voice)
@@ -193,7 +193,7 @@ pub fn sounds_of(tune: Tune) -> List<Sound> {
 
   var sounds = List<Sound>()
   for voice in 0..tune.settings.voices { sounds.append(sounds_in_voice(tune, voice)) }
-  sounds.sort_by_int(sound => sound.start)
+  sounds.sort_by(sound => sound.start)
   sounds
 }
 

@@ -1,5 +1,6 @@
 import ./pictures { on_staff }
 import ./reader { read_tune }
+import ./rhythm { ticks_per_whole }
 
 // Returns each sound as its pitch, start and length.
 fn sounds_in(text: Str) -> List<Text> {
@@ -143,8 +144,16 @@ test "the sounds match the model's" (strokes: List<Stroke>) {
   }
 
   sounds = sounds_of(read_tune(model.text()))
+  sixteenth = ticks_per_whole / 16
   expect sounds.map(sound => (sound.start, sound.voice, sound.pitch.midi(), sound.length))
     == model.heard
-      .map(heard => (16 * heard.start, heard.voice + 1, heard.midi, 16 * heard.length))
+      .map(
+        heard => (
+          Time(sixteenth * heard.start),
+          heard.voice + 1,
+          heard.midi,
+          sixteenth * heard.length,
+        )
+      )
       .sorted()
 }

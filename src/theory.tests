@@ -30,7 +30,10 @@ pub fn key_name(sharps: Int, is_minor: Bool) -> Text {
   }
 }
 
-// Voices and bars count from 1, and times are in 256ths of a whole note.
+// The models count time in parts of a whole note, so small that any tuplet can divide any value.
+pub const whole = 256 * 5 * 7 * 8 * 9
+
+// Voices and bars count from 1.
 pub data Heard {
   voice: Int,
   bar: Int,
@@ -47,17 +50,19 @@ pub fn Heard.midi(self) -> Int {
 }
 
 pub fn fraction_of(time: Int) -> Text {
-  var above = time, below = 256
-  while below > 1 and above % 2 == 0 {
-    above /= 2
-    below /= 2
+  var above = time, below = whole
+  for prime in [2, 3, 5, 7] {
+    while below % prime == 0 and above % prime == 0 {
+      above /= prime
+      below /= prime
+    }
   }
 
   if below == 1 { "{above}" } else { "{above}/{below}" }
 }
 
 fn seconds_of(time: Int, tempo: Int) -> Text {
-  (above, below) = (time * 60_000, tempo * 64)
+  (above, below) = (time * 60_000, tempo * whole / 4)
   var milliseconds = above / below
   twice_left = 2 * (above % below)
   if twice_left > below or (twice_left == below and milliseconds % 2 == 1) { milliseconds += 1 }

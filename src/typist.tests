@@ -2,7 +2,7 @@
 // for it. It imports none of the program, so that the two can't share a slip.
 import random
 import ./pages { Page, join_pages }
-import ./theory { Heard, clef_names, fraction_of, in_key, key_name, letter_at }
+import ./theory { Heard, clef_names, fraction_of, in_key, key_name, letter_at, whole }
 
 pub type BarCount = Int where 1 <= it <= 8
 
@@ -37,7 +37,6 @@ data Stem { row: Int, column: Int, shape: Int }
 
 data Complaint { page: Int, column: Int, message: Text }
 
-// Times are in 256ths of a whole note.
 type Typist {
   rng: random.Rng,
   clef: Text,
@@ -80,7 +79,7 @@ fn Typist.spell(edit self, alteration: Int) -> Text {
   @pick(["bb", "b", "n", "#", "x ##"][alteration + 2])
 }
 
-fn length_of(shape: Int, dots: Int) -> Int { (256 >> shape) * [4, 6, 7][dots] / 4 }
+fn length_of(shape: Int, dots: Int) -> Int { (whole >> shape) * [4, 6, 7][dots] / 4 }
 
 // Returns the rest's row. It's in both of two voices if that's the middle line.
 fn Typist.type_rest(edit self, voices: [Int], shape: Int, dots: Int) -> Int {
@@ -230,10 +229,11 @@ fn Typist.even_out(edit self) {
     voice = if @clocks[0] < @clocks[1] { 0 } else { 1 }
     gap = @clocks[1 - voice] - @clocks[voice]
     shape = [0, 1, 2, 3, 4, 5].find_where(shape => length_of(shape, 0) <= gap) else 6
-    _ = if gap % 4 == 0 {
+    in_256ths = gap * 256 / whole
+    _ = if in_256ths % 4 == 0 {
       @type_rest([voice], shape, 0)
     } else {
-      @type_rest([voice], 6, 1 + gap % 2)
+      @type_rest([voice], 6, 1 + in_256ths % 2)
     }
   }
 }
@@ -294,7 +294,7 @@ fn Typist.type_bar(edit self, allowed: [Int]) -> List<Text> {
     if @voices == 2 and (@is_crowded or @one_in(3)) { @even_out() }
   }
 
-  silent = [0, 1].filter(voice => @began_with_r1[voice] and @clocks[voice] == 256)
+  silent = [0, 1].filter(voice => @began_with_r1[voice] and @clocks[voice] == whole)
   for voice in silent { @clocks[voice] = 0 }
   choices = if @clocks.has(allowed[0]) { allowed[..1] } else { allowed }
   silence = allowed.first_where(length => @clocks.has(length)) else allowed[0]
@@ -375,8 +375,8 @@ pub fn type_tune(seed: u32, bars: BarCount, is_crowded: Bool = false) -> Typed {
 
   rng.shuffle(edit settings)
   var typist = Typist { home_row: rng.between(-3, 9), rng, clef, sharps, voices, is_crowded }
-  pickup: Int? = if has_pickup { 256 / unit } else { none }
-  complaints = typist.type_bars(bars, beats * 256 / unit, pickup)
+  pickup: Int? = if has_pickup { whole / unit } else { none }
+  complaints = typist.type_bars(bars, beats * whole / unit, pickup)
   (draft, top_lines) = join_pages(settings, typist.pages)
   for head in copy typist.mended {
     sign = typist.spell(head.alteration)
