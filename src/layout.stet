@@ -51,7 +51,7 @@ fn in_time_order(bar: Bar, settings: Settings, edit open_ties: [Bool]) -> List<T
       })
 
       open_ties[voice] = event.note?.is_tied else false
-      start += event.value.ticks()
+      start += event.ticks()
     }
   }
 

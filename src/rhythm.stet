@@ -38,6 +38,49 @@ pub fn Value.ticks(self) -> ValueTicks {
   2 * plain - (plain >> @dots)
 }
 
+pub type Term = Int where 2 <= it <= 9
+
+// A tuplet's `count` in the time of `time`, where 6:4 isn't the same as 3:2.
+pub data Ratio { count: Term, time: Term } where count != time
+
+// What a number alone is in the time of.
+table usual_time(count: Term) -> Term {
+  2 or 4      => 3
+  3           => 2
+  5 or 6 or 7 => 4
+  8           => 6
+  9           => 8
+}
+
+pub fn Ratio.name(self) -> Text {
+  if @time == usual_time(@count) { "{@count}" } else { "{@count}:{@time}" }
+}
+
+fn parse_term(digits: Str) -> Term? {
+  if digits.size == 1 { Term.of(try digits.parse_digits(10)) } else { none }
+}
+
+pub fn Ratio.from_name(name: Str) -> Ratio? {
+  (before, after) = name.cut(':')
+  count = try parse_term(before)
+  time = if after is some(digits) { try parse_term(digits) } else { usual_time(count) }
+  if count == time { none } else { Ratio { count, time } }
+}
+
+// A note's or a rest's part in a tuplet. The next one in its voice and bar is in the same tuplet,
+// unless this one `is_last`.
+pub data Tuplet { ratio: Ratio, is_last: Bool }
+
+pub type RealTicks = Int where 0 < it < 9 * ticks_per_whole
+
+pub fn Value.real_ticks(self, tuplet: Tuplet?) -> RealTicks {
+  // In a tuplet of N:M, it lasts exactly M/N of its written length, with nothing rounded off.
+  claim result * (tuplet?.ratio.count else 1) == @ticks() * (tuplet?.ratio.time else 1)
+
+  ratio = tuplet?.ratio else return @ticks()
+  @ticks() / ratio.count * ratio.time
+}
+
 // Writes a time as a fraction of a whole note, in lowest terms, such as "3/8" or "2".
 pub fn fraction(ticks: Time) -> Text {
   common = Int(ticks % ticks_per_whole).gcd(ticks_per_whole)

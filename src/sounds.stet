@@ -31,7 +31,7 @@ spec fn is_listed(notes: [TimedNote], tune: Tune, voice: Int, bar: Int, at: Int)
   timed.sound.voice == voice + 1
     and timed.sound.bar == bar + 1
     and timed.sound.start == time_before(tune, bar) + duration(events[..at])
-    and timed.sound.length == event.value.ticks()
+    and timed.sound.length == event.ticks()
     and timed.sound.pitch == note.pitch
     and timed.is_tied == note.is_tied
 }
@@ -77,7 +77,7 @@ fn timed_notes(tune: Tune, voice: Int) -> List<TimedNote> {
 
       invariant every at in 0..next { is_listed(notes, tune, voice, index, at) }
 
-      length = event.value.ticks()
+      length = event.ticks()
       if event.note is some(note) {
         sound = Sound { voice: voice + 1, bar: index + 1, start, length, pitch: note.pitch }
         notes.push(TimedNote { sound, is_tied: note.is_tied })

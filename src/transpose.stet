@@ -56,7 +56,7 @@ fn move_pitch(pitch: Pitch, interval: Interval) -> Pitch {
 }
 
 spec fn is_moved_event(before: Event, after: Event, semitones: Int) -> Bool {
-  if before.value != after.value { return false }
+  if before.value != after.value or before.tuplet != after.tuplet { return false }
   was = before.note else return after.note is none
   after.note is some(now)
     and now.pitch.midi() == was.pitch.midi() + semitones
@@ -75,7 +75,8 @@ spec fn is_moved_bar(before: Bar, after: Bar, semitones: Int) -> Bool {
   }
 }
 
-// Every pitch has moved by `semitones`. Bars, voices, lengths, rests, ties and beams are the same.
+// Every pitch has moved by `semitones`. Bars, voices, lengths, rests, ties, beams and tuplets are
+// the same.
 spec fn is_moved_tune(before: Tune, after: Tune, semitones: Int) -> Bool {
   before.bars.size == after.bars.size and every index in 0..before.bars.size {
     is_moved_bar(before.bars[index], after.bars[index], semitones)

@@ -1,7 +1,7 @@
 // A tune as music, with nothing left of how it was laid out.
 import ./pitch { Pitch }
 import ./problem { Place }
-import ./rhythm { Value }
+import ./rhythm { RealTicks, Tuplet, Value }
 import ./settings { Settings }
 
 // A note that `is_tied` is followed in its voice by one of the same pitch.
@@ -9,7 +9,9 @@ import ./settings { Settings }
 pub data Note { pitch: Pitch, is_tied: Bool = false, is_beamed: Bool = false }
 
 // A note, or a rest if it has none.
-pub data Event { value: Value, note: Note? }
+pub data Event { value: Value, note: Note?, tuplet: Tuplet? = none }
+
+pub fn Event.ticks(self) -> RealTicks { @value.real_ticks(@tuplet) }
 
 // Has each voice's events, in order. `place` is where the bar began in the text.
 pub data Bar { place: Place, voices: List<List<Event>> }
@@ -51,15 +53,20 @@ pub spec fn are_well_formed(bars: [Bar], voices: Int) -> Bool {
   }
 }
 
-pub spec fn duration(events: [Event]) -> Int { events.sum(event => event.value.ticks()) }
+pub spec fn duration(events: [Event]) -> Int { events.sum(event => event.ticks()) }
 
-pub fn total_ticks(events: [Event]) -> Int { events.sum(event => event.value.ticks()) }
+pub fn total_ticks(events: [Event]) -> Int { events.sum(event => event.ticks()) }
 
 pub spec fn is_lone_whole_rest(events: [Event]) -> Bool {
-  events is [only] and only.note is none and only.value.shape == :whole and only.value.dots == 0
+  events is [only]
+    and only.note is none
+    and only.value.shape == :whole
+    and only.value.dots == 0
+    and only.tuplet is none
 }
 
-// How long one of a bar's voices lasts. A lone whole rest lasts what the bar should.
+// How long one of a bar's voices lasts. A lone whole rest that's in no tuplet lasts what the bar
+// should.
 pub spec fn time_taken(tune: Tune, bar: Int, events: [Event]) -> Int {
   if not is_lone_whole_rest(events) { return duration(events) }
   full = tune.settings.time.ticks()
@@ -75,7 +82,7 @@ pub spec fn time_taken(tune: Tune, bar: Int, events: [Event]) -> Int {
 
 // As in printed music, this marks a silent bar in any time.
 pub fn is_silent(events: [Event]) -> Bool {
-  events == [Event { value: Value { shape: :whole }, note: none }]
+  events == [Event { value: Value { shape: :whole }, note: none, tuplet: none }]
 }
 
 // `events` is one of the bar's voices.
