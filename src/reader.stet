@@ -1,5 +1,6 @@
 // Turns a text into a tune: groups the marks into bars and voices, and works out each note's pitch.
 import ./accidentals { pitches_in_bar }
+import ./brackets { read_brackets }
 import ./marks { Mark, Marks, read_marks }
 import ./pitch { Key, Pitch }
 import ./problem { Place, Problem }
@@ -406,6 +407,10 @@ pub fn read_tune(text: Str) -> Tune {
     invariant ties.size == settings.voices and are_well_formed(bars, settings.voices)
     invariant every voice in 0..settings.voices {
       ties[voice]?.pitch == held_after_bars(bars, voice)
+    }
+
+    if read_brackets(staff).first() is some(bracket) {
+      fail staff.place(bracket.cell).problem("tuplets can't be timed yet")
     }
 
     for written in split_into_bars(staff, read_marks(staff)) {

@@ -11,9 +11,13 @@ pub data Cell { position: Int, column: Int }
 pub fn Cell.up(self, rows: Int) -> Cell { Cell { ..self, position: @position + rows } }
 pub fn Cell.right(self, columns: Int) -> Cell { Cell { ..self, column: @column + columns } }
 
+// The text from a '[' in `cell` to its ']', or to the end of the row if it isn't closed.
+pub data BracketText { cell: Cell, text: List<u8>, is_closed: Bool }
+
 // The five lines and four spaces, with the rows above and below that belong to them.
 pub type Staff {
   rows: List<List<u8>>,
+  pub readonly brackets: List<BracketText>,  // These have been lifted out of the rows.
   read_cells: Set<Cell> = Set(),
   first_line: Int,  // The number of the first row's line in the file.
   highest: Int,     // The first row's position.
@@ -58,18 +62,40 @@ fn starts_at_margin(line: Str) -> Bool { line.starts_with("-") or line.starts_wi
 
 fn is_empty_row(line: Str) -> Bool { line.is_blank() or is_comment(line) }
 
+// A bracket among the lines is refused later, with a better message.
+fn has_line_dash(row: Str) -> Bool { row.cut('[').0.has('-') }
+
 // A missing or extra row would change every pitch beyond it, so lines and spaces have to alternate.
 fn check_five_lines(lines: [Str], top: Int) {
   for offset in 0..=top_line {
     row = lines.get(top + offset) else fail start_of(top).problem(five_lines)
-    fits = if offset % 2 == 0 { starts_at_margin(row) and row.has('-') } else { not row.has('-') }
+    fits = if offset % 2 == 0 {
+      starts_at_margin(row) and row.has('-')
+    } else {
+      not has_line_dash(row)
+    }
+
     if not fits { fail start_of(top + offset).problem(five_lines) }
   }
 }
 
-fn check_row(row: Str, position: Int, start: Place) {
-  if is_setting(row) { fail start.problem("settings go above the first staff") }
-  if row.bytes.find_where(byte => byte is not ' '..='~') is some(index) {
+// Leaves spaces behind, so that nothing in a bracket is taken for a ledger line or another mark.
+fn lift_brackets(edit row: [u8], position: Int) -> List<BracketText> {
+  var lifted = List<BracketText>(), end = 0
+  while row[end..].find('[') is some(offset) {
+    column = end + offset
+    (inside, after) = row[column + 1..].cut(']')
+    is_closed = after is not none and not inside.has('[')
+    end = if is_closed { column + inside.size + 2 } else { row.size }
+    lifted.push(BracketText { cell: Cell { position, column }, text: row[column..end], is_closed })
+    for edit symbol in row[column..end] { symbol = ' ' }
+  }
+
+  lifted
+}
+
+fn check_row(row: [u8], position: Int, start: Place) {
+  if row.find_where(byte => byte is not ' '..='~') is some(index) {
     place = Place { ..start, column: index + 1 }
     fail place.problem("a staff can't hold a tab, or anything else but printable ASCII")
   }
@@ -98,14 +124,21 @@ fn check_comments(lines: [Str], from: Int, to: Int) {
 // Makes a staff of `lines[from..to]`, whose top line is `lines[top]`.
 fn cut_staff(lines: [Str], from: Int, top: Int, to: Int) -> Staff {
   check_comments(lines, from, to)
-  var rows = List<List<u8>>()
+  var rows = List<List<u8>>(), brackets = List<BracketText>()
   for index in from..to {
-    row: Str = if is_empty_row(lines[index]) { "" } else { lines[index] }
-    check_row(row, top_line + top - index, start_of(index))
-    rows.push(row.bytes)
+    line: Str = if is_empty_row(lines[index]) { "" } else { lines[index] }
+    if is_setting(line) {
+      fail start_of(index).problem("settings go above the first staff")
+    }
+
+    position = top_line + top - index
+    var row = copy line.bytes
+    brackets.append(lift_brackets(edit row, position))
+    check_row(row, position, start_of(index))
+    rows.push(row)
   }
 
-  Staff { rows, first_line: from + 1, highest: top_line + top - from }
+  Staff { rows, brackets, first_line: from + 1, highest: top_line + top - from }
 }
 
 data Gap { blanks: Int = 0, comments: Int = 0 }

@@ -1,0 +1,73 @@
+import ./pictures { on_staff }
+import ./staff { find_staves }
+
+// Returns each staff's brackets, as their sides, columns and numbers.
+fn brackets_in(text: Str) -> List<Text> {
+  find_staves(text.lines(), 0).map(
+    staff => read_brackets(staff)
+      .map(found => "{found.side.name} {found.cell.column}-{found.right} {found.ratio.name()}")
+      .join(", ")
+  )
+}
+
+fn problem_in(text: Str) -> Text {
+  _ = brackets_in(text) catch problem { return problem.describe() }
+  "no problem"
+}
+
+const bare = "-----------\n\n-----------\n\n-----------\n\n-----------\n\n-----------\n"
+
+test "a bracket may have any dashes or spaces, on a line's row or a space's" {
+  gap = "\n".repeat(each(0..3))
+  expect brackets_in("[---3---]  [  5  ][-5:3-]\n{gap}{bare}{gap} [6:4] [ - 2--]\n")
+    == ["up 0-8 3, down 1-5 6, down 7-14 2, up 11-17 5, up 18-24 5:3"]
+}
+
+test "a bracket's row belongs to a staff as a note's does" {
+  expect brackets_in("{bare}\n [3]\n\n\n{bare}") == ["down 1-3 3", ""]
+  expect brackets_in("{bare}\n\n [3]\n\n{bare}") == ["", "up 1-3 3"]
+  expect problem_in("{bare}\n [3]\n\n{bare}").starts_with("13:1: can't tell where this staff")
+  expect problem_in(" [3]\n% A triplet\n{bare}").starts_with("2:1: a comment can't be among")
+  expect brackets_in("% [3\n{bare}") == [""]
+}
+
+// Expects the same message on the rows of a ledger line and of a space.
+fn expect_refused(bracket: Str, message: Str) {
+  for gap in ["", "\n"] {
+    expect problem_in(" [3] {bracket}\n{gap}{bare}") == "1:6: {message}"
+  }
+}
+
+test "a bracket has to be closed" {
+  expect_refused(each("[", "[--3--", "[--3-- [-3-]", "[-3-[-3-]-]"), "this bracket isn't closed")
+}
+
+test "a bracket has to have a number" {
+  expect_refused(each("[]", "[---]", "[ - ]"), "this bracket has no number")
+}
+
+test "a bracket can't have any other number or ratio" {
+  expect_refused("[-{each("1", "10", "03", "3:3", "3:1", "3:", ":", "3:2:2")}-]", bad_number)
+}
+
+test "a bracket can't hold anything else" {
+  inside = each("3-3", "3 :2", "3-|", "O-3", "3.", "3/2", "=3", "x", "3\t", "–3–", "3\u{fffd}")
+  expect_refused(
+    "[-{inside}-]",
+    "a bracket can only hold one number or ratio, between dashes or spaces",
+  )
+}
+
+test "a bracket can't be on a row from the top line to the bottom one" {
+  var rows: List<Str> = List.filled(9, "        ")
+  row = each(0..9)
+  rows[row] = each("[--3--] ", "[  3  ] ", "[--3--  ")
+  expect problem_in(on_staff(rows))
+    == "{row + 1}:3: a bracket has to be above the top line or below the bottom one"
+}
+
+test "a dash outside a bracket is still a ledger line" {
+  expect problem_in(" -[-3-]\n{bare}") == "1:2: this ledger line is on a space's row"
+  expect problem_in(" [-3-]-\n{bare}") == "1:7: this ledger line is on a space's row"
+  expect brackets_in(" -[-3-]-\n\n{bare}") == ["up 2-6 3"]
+}
