@@ -1,14 +1,25 @@
 // Reads the notes, rests and bar lines that are drawn on one staff, without working out any pitch.
 import ./pitch { Alteration }
-import ./rhythm { Dots, Shape, Value }
+import ./rhythm { Dots, Shape, Tuplet, Value }
 import ./staff { Cell, Staff, middle_line, top_line }
 import ./stems { Direction, Stem, is_filled_head, is_head, read_stems }
 
 pub data Head { sign: Alteration?, stem: Stem?, is_tied: Bool }
 
 // A note, or a rest if it has no head. `direction` is the way that a note's stem or a whole note's
-// colon points, or the side of the middle line that a rest is on.
-pub data Mark { cell: Cell, value: Value, direction: Direction?, head: Head? }
+// colon points, or the side of the middle line that a rest is on. `tuplets` has its part in each
+// voice's tuplet, which is added once the staff has been read.
+pub data Mark {
+  cell: Cell,
+  value: Value,
+  direction: Direction?,
+  head: Head?,
+  tuplets: [Tuplet?; 2] = [none, none],
+}
+
+pub fn Mark.tuplet_in(self, voice: Int) -> Tuplet? {
+  @tuplets[if voice == 0 { 0 } else { 1 }]
+}
 
 // A bar line is its column.
 pub data Marks { marks: List<Mark>, bar_lines: List<Int> }

@@ -11,6 +11,7 @@ import ./tune {
   Bar, Event, Note, Tune, are_well_formed, continues_ties, duration, held_after, held_after_bars,
   held_before, total_ticks,
 }
+import ./tuplets { add_tuplets }
 
 data WrittenBar { place: Place, marks: List<Mark> }
 
@@ -124,8 +125,8 @@ spec fn suits(pitch: Pitch?, mark: Mark) -> Bool {
 }
 
 // Says that an event is what a mark shows. A note has the pitch that's `held` by a tie, if any.
-spec fn is_event_of(event: Event, mark: Mark, untied: Pitch?, held: Pitch?) -> Bool {
-  if event.value != mark.value { return false }
+spec fn is_event_of(event: Event, mark: Mark, voice: Int, untied: Pitch?, held: Pitch?) -> Bool {
+  if event.value != mark.value or event.tuplet != mark.tuplet_in(voice) { return false }
   head = mark.head else return event.note is none and held is none
   note = event.note else return false
   note.is_tied == head.is_tied
@@ -135,7 +136,13 @@ spec fn is_event_of(event: Event, mark: Mark, untied: Pitch?, held: Pitch?) -> B
 }
 
 // `pitches` has what each of the voice's marks would sound with no ties.
-fn read_voice(staff: Staff, marks: [Mark], pitches: [Pitch?], edit tie: Tie?) -> List<Event> {
+fn read_voice(
+  staff: Staff,
+  marks: [Mark],
+  pitches: [Pitch?],
+  voice: Int,
+  edit tie: Tie?,
+) -> List<Event> {
   proved require pitches.size == marks.size
     and every index in 0..marks.size { suits(pitches[index], marks[index]) }
 
@@ -144,6 +151,7 @@ fn read_voice(staff: Staff, marks: [Mark], pitches: [Pitch?], edit tie: Tie?) ->
       is_event_of(
         result[index],
         marks[index],
+        voice,
         pitches[index],
         held_before((old tie)?.pitch, result, index),
       )
@@ -174,7 +182,7 @@ fn read_voice(staff: Staff, marks: [Mark], pitches: [Pitch?], edit tie: Tie?) ->
       note = Note { pitch, is_tied: head.is_tied, is_beamed: is_beamed(staff, mark, following) }
     }
 
-    events.push(Event { value: mark.value, note })
+    events.push(Event { value: mark.value, note, tuplet: mark.tuplet_in(voice) })
   }
 
   events
@@ -216,7 +224,7 @@ spec fn is_voice_of(
       if belongs(marks[index], voice, voices) {
         at = count_in_voice(marks[..index], voice, voices)
         events.get(at) is some(event)
-          and is_event_of(event, marks[index], pitches[index], held_before(held, events, at))
+          and is_event_of(event, marks[index], voice, pitches[index], held_before(held, events, at))
       }
     }
 }
@@ -264,7 +272,7 @@ fn pick_voice(
     own_pitches.push(pitches[index])
   }
 
-  read_voice(staff, own_marks, own_pitches, edit tie)
+  read_voice(staff, own_marks, own_pitches, voice, edit tie)
 }
 
 // Says that each note of one of two voices has the pitch that the timing gives it, or ends a tie.
@@ -409,11 +417,11 @@ pub fn read_tune(text: Str) -> Tune {
       ties[voice]?.pitch == held_after_bars(bars, voice)
     }
 
-    if read_brackets(staff).first() is some(bracket) {
-      fail staff.place(bracket.cell).problem("tuplets can't be timed yet")
-    }
-
-    for written in split_into_bars(staff, read_marks(staff)) {
+    // A mark that's typed inside a bracket is the bracket's fault, so brackets come first.
+    brackets = read_brackets(staff)
+    var found = read_marks(staff)
+    add_tuplets(staff, brackets, edit found, settings.voices)
+    for written in split_into_bars(staff, found) {
       bars.push(read_bar(staff, written, settings, edit ties))
     }
   }
