@@ -441,6 +441,28 @@ test "every command refuses tuplets that cross a bar line, or nest" with scenari
   })
 }
 
+// Voice 2's C starts at 1/4, but is typed to the left of a sharp that really starts at 1/6.
+const sharp_in_a_triplet = """
+  time: 2/4
+  voices: 2
+
+    [---------3---------]
+     |           |     |
+  |--|-----------|-----|----||
+  |  |           |     |    ||
+  |--@-----------|-----@----||
+  |        @    #@          ||
+  |--------|----------------||
+  |        |                ||
+  |--@-----|----------------||
+  |  |                      ||
+  |--|----------------------||
+  """
+
+test "a duet's accidentals are checked against its real starts and lengths" with scenarios {
+  with_tool(() => expect_always_refused(sharp_in_a_triplet, "9:10: {mistimed}"))
+}
+
 test "transpose draws a tune whose notes have all moved" with scenarios {
   stdout = list_of([
     "1 1 0 1/4 A5 81 0.000 0.667",

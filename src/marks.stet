@@ -1,6 +1,6 @@
 // Reads the notes, rests and bar lines that are drawn on one staff, without working out any pitch.
 import ./pitch { Alteration }
-import ./rhythm { Dots, Shape, Tuplet, Value }
+import ./rhythm { Dots, RealTicks, Shape, Tuplet, Value }
 import ./staff { Cell, Staff, middle_line, top_line }
 import ./stems { Direction, Stem, is_filled_head, is_head, read_stems }
 
@@ -20,6 +20,8 @@ pub data Mark {
 pub fn Mark.tuplet_in(self, voice: Int) -> Tuplet? {
   @tuplets[if voice == 0 { 0 } else { 1 }]
 }
+
+pub fn Mark.ticks_in(self, voice: Int) -> RealTicks { @value.real_ticks(@tuplet_in(voice)) }
 
 // A bar line is its column.
 pub data Marks { marks: List<Mark>, bar_lines: List<Int> }

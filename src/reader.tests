@@ -134,6 +134,15 @@ test "a head that's in both voices has a start in each" {
   expect mistimed_in(["r2  |   |    ", "   #@   @", "        |", "", "", rest]) == answer
 }
 
+test "a rest that's in both voices takes its real time in each" {
+  // Both E's follow the rest, and voice 1's is right of voice 2's sharp. A triplet shortens the
+  // rest in one voice, and a longer rest at the end makes up for that.
+  early = on_staff(["        |  r2", "    #O  O", "     |", "", "r2.", "", "           r4"])
+  late = on_staff(["        |  r4", "    #O  O", "     |", "", "r2.", "", "           r2"])
+  expect problem_in("voices: 2\n  [3]\n{early}") == "4:11: {mistimed}"
+  expect problem_in("voices: 2\n{late}  [3]") == "no problem"
+}
+
 test "a beam can't join the two voices" {
   expect problem_in("voices: 2\n{on_staff(["    @", "    |", "|===|", "|", "@"])}")
     == "6:3: a beam has to lead to the next note of its voice and bar"

@@ -3,10 +3,10 @@ import ./accidentals { is_pitch_of_last, latest_sign, pitches_in_bar }
 import ./marks { Mark }
 import ./pitch { Alteration, Clef, Key, Pitch }
 
-// How long a voice's marks last. A rest on the middle line is in both voices.
+// How long a voice's marks really last. A rest on the middle line is in both voices.
 spec fn time_in_voice(marks: [Mark], voice: Int) -> Int {
   marks.sum(mark => if (mark.direction?.voice else voice) == voice {
-    mark.value.ticks()
+    mark.ticks_in(voice)
   } else {
     0
   })
@@ -102,7 +102,7 @@ fn cues_in_bar(marks: [Mark], held: [Pitch?]) -> List<Cue> {
     cues.push(next[mark.direction?.voice else 0])
     for voice, edit cue in next {
       if (mark.direction?.voice else voice) != voice { continue }
-      cue = Cue { start: cue.start + mark.value.ticks(), ends_tie: mark.head?.is_tied else false }
+      cue = Cue { start: cue.start + mark.ticks_in(voice), ends_tie: mark.head?.is_tied else false }
     }
   }
 
