@@ -31,6 +31,17 @@ pub fn Canvas.add_bar_line(edit self, column: Int) {
   @width = column + 1
 }
 
+// Returns the lowest and the highest position that each column uses, with the staff's own lines.
+pub fn Canvas.outline(self) -> List<(Int, Int)> {
+  var outline = List.filled(@width, (0, top_line))
+  for cell, _ in @symbols {
+    (lowest, highest) = outline[cell.column]
+    outline[cell.column] = (min(lowest, cell.position), max(highest, cell.position))
+  }
+
+  outline
+}
+
 pub fn Canvas.text(self) -> Text {
   var highest = top_line, lowest = 0
   for cell, _ in @symbols {

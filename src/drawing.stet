@@ -1,6 +1,6 @@
 // Draws a tune in the notation that the reader takes.
 import ./canvas { Canvas }
-import ./layout { BarLayout, Glyph, lay_out }
+import ./layout { BarLayout, Glyph, Span, lay_out }
 import ./reader { read_tune }
 import ./settings { Voices }
 import ./staff { Cell, middle_line, top_line }
@@ -100,11 +100,38 @@ fn draw_ledger_lines(edit canvas: Canvas, note: Glyph) {
   }
 }
 
+fn bracket_text(span: Span) -> Text {
+  number = span.ratio.name()
+  dashes = span.right - span.left - 1 - number.size
+  "[{"-".repeat(dashes / 2)}{number}{"-".repeat(dashes - dashes / 2)}]"
+}
+
+// Each goes on the nearest row that clears all that's in its columns, or next to them. So they have
+// to be drawn last.
+fn draw_brackets(edit canvas: Canvas, spans: [Span]) {
+  if spans.is_empty() { return }
+  outline = canvas.outline()
+  for span in spans {
+    var below = -1, above = top_line + 1
+    for (lowest, highest) in outline[span.left - 1..span.right + 2] {
+      below = min(below, lowest - 1)
+      above = max(above, highest + 1)
+    }
+
+    position = if Direction.of_voice(span.voice) == :up { above } else { below }
+    canvas.write(Cell { position, column: span.left }, bracket_text(span))
+  }
+}
+
 fn draw_staff(bars: [BarLayout], voices: Voices, is_last: Bool) -> Text {
-  var canvas = Canvas.new(), glyphs = List<Glyph>()
+  var canvas = Canvas.new(), glyphs = List<Glyph>(), spans = List<Span>()
   for bar in bars {
     left = canvas.width - 1
     for glyph in bar.glyphs { glyphs.push(Glyph { ..glyph, cell: glyph.cell.right(left) }) }
+    for span in bar.spans {
+      spans.push(Span { ..span, left: left + span.left, right: left + span.right })
+    }
+
     canvas.add_bar_line(left + bar.width)
   }
 
@@ -120,6 +147,7 @@ fn draw_staff(bars: [BarLayout], voices: Voices, is_last: Bool) -> Text {
   }
 
   for note in notes { draw_ledger_lines(edit canvas, note) }
+  draw_brackets(edit canvas, spans)
   canvas.text()
 }
 

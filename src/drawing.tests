@@ -70,6 +70,54 @@ const duet = """
 
 test "two voices are drawn with their beams and stubs" { expect_redrawn(duet) }
 
+const tuplets = """
+  clef: treble
+  key: C major
+  time: 2/4
+  tempo: 120
+
+                [-3-]
+    [----3----]  O      [-5:3-] [-6-]    [---8---]
+  |------------------------------------|------------||
+  |                                    |            ||
+  |------------------------------|-----|------------||
+  |  @                   r8      |     |  r16  r4   ||
+  |--|---@---@-------------------|-----|------------||
+  |  |   |   |                   @     |            ||
+  |--|---|---|-------------------------|------------||
+  |  |===|===|                         |            ||
+  |------------------------------------|------------||
+  """
+
+test "each tuplet has its own bracket, just above what's in its columns" { expect_redrawn(tuplets) }
+
+const tuplets_in_both = """
+  clef: treble
+  key: G major
+  time: 2/4
+  tempo: 120
+  voices: 2
+
+    [-----3------]
+  |-----------------------||
+  |             |         ||
+  |--------|----|---------||
+  |  |     |    |         ||
+  |--|-----|----@---------||
+  |  |     @              ||
+  |--@--------------------||
+  |                       ||
+  |-----------------------||
+     @
+     |             ---
+     |              @
+     |              |
+    [-2-]           |
+                    |
+  """
+
+test "voice 2's brackets are below the staff" { expect_redrawn(tuplets_in_both) }
+
 const alphabet = " -|=~@O.:#bnr48/\\\n%"
 
 // `draw` panics unless its drawing reads back, so this also tries tunes that only a typist makes.

@@ -1,6 +1,6 @@
 // Decides where a bar's notes and rests go, and which notes need an accidental.
 import ./pitch { Alteration }
-import ./rhythm { ticks_per_256th }
+import ./rhythm { Ratio, ticks_per_256th }
 import ./settings { Settings }
 import ./staff { Cell, middle_line }
 import ./tune { Bar, Event, total_ticks }
@@ -8,8 +8,11 @@ import ./tune { Bar, Event, total_ticks }
 // `sign` is the accidental to draw before the head, or is empty.
 pub data Glyph { voice: Int, event: Event, cell: Cell, sign: Text = "" }
 
+// `left` and `right` are the columns of a tuplet's '[' and ']'.
+pub data Span { voice: Int, ratio: Ratio, left: Int, right: Int }
+
 // The glyphs run from left to right. The opening bar line is column 0, and the closing one `width`.
-pub data BarLayout { glyphs: List<Glyph>, width: Int }
+pub data BarLayout { glyphs: List<Glyph>, spans: List<Span>, width: Int }
 
 data TimedGlyph { glyph: Glyph, start: Int, ends_tie: Bool }
 
@@ -99,20 +102,41 @@ fn written_ticks(bar: Bar) -> Int {
   bar.voices.map(events => total_ticks(events)).max() else panic("a tune has at least one voice")
 }
 
+// Returns the bracket that ends at a glyph, if any. `open` is where its voice's bracket began.
+fn close_span(glyph: Glyph, edit open: Int?) -> Span? {
+  tuplet = try glyph.event.tuplet
+  left = open.take() else glyph.cell.column - 1
+  if not tuplet.is_last {
+    open = left
+    return none
+  }
+
+  right = max(glyph.cell.column + glyph.symbol().size, left + "[-{tuplet.ratio.name()}-".size)
+  Span { voice: glyph.voice, ratio: tuplet.ratio, left, right }
+}
+
 // `open_ties` says for each voice whether its latest note is tied.
 pub fn lay_out(bar: Bar, settings: Settings, edit open_ties: [Bool]) -> BarLayout {
   var timed = in_time_order(bar, settings, edit open_ties)
   add_signs(edit timed, settings)
 
   var glyphs = List<Glyph>(), column = 3
+  var spans = List<Span>(), open_spans: [Int?; 2] = [none, none]
   moments = timed.chunks_by(item => item.start)
   for index, moment in moments {
     var latest_head = column
     for stacked in into_columns(moment.map(item => item.glyph)) {
       for glyph in stacked { latest_head = max(latest_head, column + glyph.sign.size) }
       for glyph in stacked {
-        glyphs.push(Glyph { ..glyph, cell: glyph.cell.right(latest_head) })
+        placed = Glyph { ..glyph, cell: glyph.cell.right(latest_head) }
         column = max(column, latest_head + glyph.symbol().size + 2)
+        if close_span(placed, edit open_spans[glyph.voice]) is some(span) {
+          // This leaves a space before the next bracket, which begins just left of its first head.
+          column = max(column, span.right + 3)
+          spans.push(span)
+        }
+
+        glyphs.push(placed)
       }
     }
 
@@ -125,5 +149,5 @@ pub fn lay_out(bar: Bar, settings: Settings, edit open_ties: [Bool]) -> BarLayou
     column = max(column, latest_head + room_for(next_start - moment[0].start))
   }
 
-  BarLayout { glyphs, width: column }
+  BarLayout { glyphs, spans, width: column }
 }

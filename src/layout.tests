@@ -25,3 +25,9 @@ test "voices share a column unless they meet or cross" {
   expect glyphs_in("voices: 2\n{staff}").map(glyph => (glyph.cell.column, glyph.cell.position))
     == [(3, 7), (3, 6), (9, 6), (12, 6), (18, 8), (18, 6)]
 }
+
+test "two voices are laid out in order of their real starts" {
+  staff = on_staff(["|  |  |      ", "@  @  @", "", "         @  @", "         |  |"])
+  expect glyphs_in("voices: 2\n  [--3--]\n{staff}").map(glyph => (glyph.voice, glyph.cell.column))
+    == [(0, 3), (1, 3), (0, 8), (1, 12), (0, 16)]
+}

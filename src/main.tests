@@ -463,6 +463,16 @@ test "a duet's accidentals are checked against its real starts and lengths" with
   with_tool(() => expect_always_refused(sharp_in_a_triplet, "9:10: {mistimed}"))
 }
 
+test "a tune with tuplets comes back from another key with the same list" with scenarios {
+  input = each(amazing_grace, tied_tuplets, in_six_eight, duet_with_tuplets, wrong_tuplets)
+  with_tool(() => {
+    moved = run_command("transpose --by 12", input: input).stdout
+    back = run_command("transpose --by -12", input: moved).stdout
+    expect back.count("[") == input.count("[")
+    expect run_command("notes", input: back).stdout == run_command("notes", input: input).stdout
+  })
+}
+
 test "transpose draws a tune whose notes have all moved" with scenarios {
   stdout = list_of([
     "1 1 0 1/4 A5 81 0.000 0.667",
