@@ -5,10 +5,11 @@ import ./tune { Tune }
 
 pub fn music_of(tune: Tune) -> List<List<List<PlainEvent>>> {
   tune.bars.map(bar => bar.voices.map(events => events.map(event => PlainEvent {
-    length: event.value.ticks(),
+    length: event.ticks(),
     pitch: event.note?.pitch.name(),
     is_tied: event.note?.is_tied else false,
     is_beamed: event.note?.is_beamed else false,
+    tuplet: event.tuplet.map(part => (Int(part.ratio.count), Int(part.ratio.time), part.is_last)),
   })))
 }
 

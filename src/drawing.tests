@@ -118,11 +118,11 @@ const tuplets_in_both = """
 
 test "voice 2's brackets are below the staff" { expect_redrawn(tuplets_in_both) }
 
-const alphabet = " -|=~@O.:#bnr48/\\\n%"
+const alphabet = " -|=~@O.:#bnr48/\\\n%[]3"
 
 // `draw` panics unless its drawing reads back, so this also tries tunes that only a typist makes.
-test "a damaged tune is refused, or else can be redrawn" (is_duet: Bool, edits: List<(u16, u8)>) {
-  var text = copy (if is_duet { duet } else { melody }).bytes
+test "a damaged tune is refused, or else can be redrawn" (edits: List<(u16, u8)>) {
+  var text = copy each(melody, duet, tuplets, tuplets_in_both).bytes
   for (at, symbol) in edits.first_items(3) {
     text[Int(at) % text.size] = alphabet[Int(symbol) % alphabet.size]
     tune = read_tune(text.utf8_lossy()) catch _ { continue }

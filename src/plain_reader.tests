@@ -4,8 +4,14 @@ import ./theory { Heard, in_key, key_name, letter_at, whole }
 
 pub data Unreadable {}
 
-// A rest has no pitch.
-pub data PlainEvent { length: Int, pitch: Text?, is_tied: Bool = false, is_beamed: Bool = false }
+// A rest has no pitch. `tuplet` has N and M, and whether it's the last that its bracket covers.
+pub data PlainEvent {
+  length: Int,
+  pitch: Text?,
+  is_tied: Bool = false,
+  is_beamed: Bool = false,
+  tuplet: (Int, Int, Bool)?,
+}
 
 fn need(holds: Bool) {
   if not holds { fail Unreadable {} }
@@ -78,6 +84,38 @@ fn Grid.is_explained(self, row: Int, column: Int) -> Bool {
   }
 }
 
+// `way` is 1 if it's above the staff, or -1 if it's below.
+data Bracket { way: Int, left: Int, right: Int, count: Int, time: Int }
+
+fn Bracket.spans(self, column: Int) -> Bool { @left <= column <= @right }
+
+fn Grid.bracket_at(self, row: Int, left: Int) -> Bracket {
+  need(row < 0 or row > 8)
+  (inside, some(_)) = @lines[@top - row][left + 1..].cut(']') else fail Unreadable {}
+  need(inside.bytes.all(symbol => " -:0123456789".has(symbol)))
+  right = left + inside.size + 1
+  [number] = inside.replace("-", " ").words().map(word => "{word}") else fail Unreadable {}
+  ratio: Str =
+    "2:3 3:2 4:3 5:4 6:4 7:4 8:6 9:8".words().first_where(usual => usual[..1] == number) else number
+  need(ratio.bytes is ['2'..='9', ':', '2'..='9'] and ratio[0] != ratio[2])
+  Bracket { way: row.sign(), left, right, count: ratio[0] - '0', time: ratio[2] - '0' }
+}
+
+// Returns the brackets, and rubs them out.
+fn Grid.take_brackets(edit self) -> List<Bracket> {
+  var brackets = List<Bracket>()
+  for index in 0..@lines.size {
+    while @lines[index].find('[') is some(left) {
+      bracket = @bracket_at(@top - index, left)
+      line = @lines[index]
+      @lines[index] = line[..left].pad_end(bracket.right + 1) + line[bracket.right + 1..]
+      brackets.push(bracket)
+    }
+  }
+
+  brackets
+}
+
 // A note or a rest. `way` is where its stem or colon points, or its side of the middle line, or 0.
 data Item {
   row: Int,
@@ -88,6 +126,7 @@ data Item {
   sign: Int? = none,
   is_tied: Bool = false,
   beamed_to: List<StemId> = [],
+  tuplet: (Int, Int, Bool)? = none,
 }
 
 fn dotted(length: Int, dots: Str) -> Int {
@@ -213,22 +252,44 @@ fn grids_in(lines: [Str]) -> List<Grid> {
   grids
 }
 
+// Returns the items of the voice that goes one `way`, or of a lone voice, with their real lengths.
+fn in_voice(items: [Item], brackets: [Bracket], way: Int?) -> List<Item> {
+  own = items.filter(item => way is none or item.way == way or (item.way == 0 and not item.is_note))
+  own.map(item => {
+    bracket = brackets.first_where(
+      over => (way else over.way) == over.way and over.spans(item.column)
+    ) else return item
+    is_last = not own.any(other => other.column > item.column and bracket.spans(other.column))
+    length = item.length * bracket.time / bracket.count
+    Item { ..item, length, tuplet: (bracket.count, bracket.time, is_last) }
+  })
+}
+
+fn check_brackets(grid: Grid, brackets: [Bracket], items: [Item], way: Int?) {
+  own = brackets.filter(bracket => (way else bracket.way) == bracket.way)
+  for bracket in own {
+    need(in_voice(items, [], way).any(item => bracket.spans(item.column)))
+    for column in bracket.left..=bracket.right {
+      need(not grid.is_bar_line(column) and own.count(other => other.spans(column)) == 1)
+    }
+  }
+}
+
 // Returns a voice's events. `tie` has the row and the alteration of its last note, if that's tied.
 fn hear(
   items: [Item],
-  way: Int?,
+  own: [Item],
   clef: Str,
   sharps: Int,
   edit tie: (Int, Int)?,
 ) -> List<PlainEvent> {
-  own = items.filter(item => way is none or item.way == way or (item.way == 0 and not item.is_note))
   need(own.size > 0 or tie is none)
   var events = List<PlainEvent>()
   for index, item in own {
     need(own.count(other => other.column == item.column) == 1)
     if not item.is_note {
       need(tie is none)
-      events.push(PlainEvent { length: item.length, pitch: none })
+      events.push(PlainEvent { length: item.length, pitch: none, tuplet: item.tuplet })
       continue
     }
 
@@ -252,6 +313,7 @@ fn hear(
       pitch: heard.name(),
       is_tied: item.is_tied,
       is_beamed,
+      tuplet: item.tuplet,
     })
   }
 
@@ -259,23 +321,22 @@ fn hear(
 }
 
 // Returns each of a voice's items with its start.
-fn timed(items: [Item], way: Int) -> List<(Int, Item)> {
-  own = items.filter(item => item.way != -way)
+fn timed(own: [Item]) -> List<(Int, Item)> {
   List.filled_by(own.size, index => (own[..index].sum(item => item.length), own[index]))
 }
 
 // Plays two voices through, and needs each note that doesn't end a tie to sound as it's been read.
 // `were_tied` says which voices are tied over from the bar before.
 fn check_timing(
-  items: [Item],
+  parts: [List<Item>],
   voices: [List<PlainEvent>],
   were_tied: [Bool],
   clef: Str,
   sharps: Int,
 ) {
-  in_time = (timed(items, 1) + timed(items, -1)).sorted_by(((start, item)) => (start, item.column))
-  for voice, way in [1, -1] {
-    for index, (start, item) in timed(items, way) {
+  in_time = parts.flat_map(own => timed(own)).sorted_by(((start, item)) => (start, item.column))
+  for voice, own in parts {
+    for index, (start, item) in timed(own) {
       ends_tie = if index == 0 { were_tied[voice] } else { voices[voice][index - 1].is_tied }
       if ends_tie or not item.is_note { continue }
       signed = in_time.last_where(
@@ -312,18 +373,26 @@ pub fn read_plainly(text: Str) -> List<List<List<PlainEvent>>> {
 
   ways: List<Int?> = if settings.has("voices: 2") { [1, -1] } else { [none] }
   var bars = List<List<List<PlainEvent>>>(), ties: List<(Int, Int)?> = [none, none]
-  for grid in grids_in(lines[first_row..]) {
-    for items in grid.bars() {
+  var grids = grids_in(lines[first_row..])
+  for edit grid in grids {
+    brackets = grid.take_brackets()
+    written = grid.bars()
+    for way in ways {
+      check_brackets(grid, brackets, written.flat_map(items => items), way)
+    }
+
+    for items in written {
       need(ways.size == 1 or items.all(item => item.way != 0 or not item.is_note))
       were_tied = ties.map(tie => tie is not none)
       var voices = List<List<PlainEvent>>()
-      for voice, way in ways {
-        voices.push(hear(items, way, clef, sharps, edit ties[voice]))
+      parts = ways.map(way => in_voice(items, brackets, way))
+      for voice, own in parts {
+        voices.push(hear(items, own, clef, sharps, edit ties[voice]))
       }
 
       if voices.map(events => events.sum(event => event.length)) is [upper, lower]
           and upper == lower {
-        check_timing(items, voices, were_tied, clef, sharps)
+        check_timing(parts, voices, were_tied, clef, sharps)
       }
 
       bars.push(voices)

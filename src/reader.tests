@@ -275,7 +275,7 @@ test "a mark only makes no difference if it repeats what's already there" {
 }
 
 test "any other mark is refused or changes the music, wherever it's put" {
-  expect unnoticed(each("@*Oo.~:#bxr0148Q!_".char_list())) == ""
+  expect unnoticed(each("@*Oo.~:#bxr01348[]Q!_".char_list())) == ""
 }
 
 test "a mark that stands alone is refused at its own line and column" (seed: u32, bars: BarCount) {

@@ -1,7 +1,7 @@
 // Builds valid tunes out of generated values.
 import ./pitch { Alteration, Clef, Key, Pitch }
 import ./problem { Place }
-import ./rhythm { Value }
+import ./rhythm { Ratio, Tuplet, Value }
 import ./settings { Settings, Voices }
 import ./tune { Bar, Event, Note, Tune }
 
@@ -12,7 +12,11 @@ pub type Row = Int where 0 <= it <= 3
 pub type Register = Int where -9 <= it <= 15
 
 pub data NoteStep { row: Row, leaps: Bool, alteration: Alteration, is_tied: Bool, is_beamed: Bool }
-pub type Step = note(is_lower: Bool, Value, NoteStep) | rest(is_lower: Bool, Value) | bar_line
+
+pub type Step =
+  | note(is_lower: Bool, Value, Tuplet?, NoteStep)
+  | rest(is_lower: Bool, Value, Tuplet?)
+  | bar_line
 
 pub data Sample {
   clef: Clef,
@@ -56,14 +60,26 @@ fn mend_beams(edit events: [Event]) {
   }
 }
 
+// Gives a tuplet's events the ratio of its first, and ends it if the next event isn't in one.
+fn mend_tuplets(edit events: [Event]) {
+  var open: Ratio? = none
+  for index in 0..events.size {
+    can_go_on = events.get(index + 1)?.tuplet is not none
+    if edit events[index].tuplet is some(tuplet) {
+      tuplet = Tuplet { ratio: open else tuplet.ratio, is_last: tuplet.is_last or not can_go_on }
+      open = if tuplet.is_last { none } else { tuplet.ratio }
+    }
+  }
+}
+
 pub fn Sample.tune(self) -> Tune {
   voices: Voices = if @has_two_voices { 2 } else { 1 }
   empty = Bar { place: Place { line: 1, column: 1 }, voices: List.filled(voices, List<Event>()) }
   var bars: List<Bar> = [empty]
   for step in @steps {
     (is_lower, event) = match step {
-      :note(is_lower, value, note) => (is_lower, Event { value, note: @note(note) })
-      :rest(is_lower, value) => (is_lower, Event { value, note: none })
+      :note(is_lower, value, tuplet, note) => (is_lower, Event { value, note: @note(note), tuplet })
+      :rest(is_lower, value, tuplet) => (is_lower, Event { value, note: none, tuplet })
       :bar_line => {
         bars.push(empty)
         continue
@@ -75,7 +91,10 @@ pub fn Sample.tune(self) -> Tune {
 
   for voice in 0..voices { mend_ties(edit bars, voice) }
   for edit bar in bars {
-    for edit events in bar.voices { mend_beams(edit events) }
+    for edit events in bar.voices {
+      mend_beams(edit events)
+      mend_tuplets(edit events)
+    }
   }
 
   Tune { settings: Settings { clef: @clef, key: @key, voices }, bars }
