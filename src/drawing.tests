@@ -143,7 +143,7 @@ fn slip(edit lines: [Text], kept: Int, edit rng: random.Rng) {
   index = (row + rng.between(-1, 1)).clamp(kept, lines.size - 1)
   column = max(at + rng.between(-2, 2), 0)
   line = lines[index].pad_end(column + 1)
-  symbol = Char(rng.choice(`  --|||===~~@*Oo..:#bnxr1468/\%Q`.bytes) else ' ')
+  symbol = Char(rng.choice(`  --|||===~~@*Oo..:#bnxr13468[]/\%Q`.bytes) else ' ')
   lines[index] = match rng.below(16) {
     0 => line[..column] + line[column + 1..]
     1 => "{line[..column]}{symbol}{line[column..]}"

@@ -13,6 +13,16 @@ pub fn Page.run_tie(edit self, row: Int, from: Int, to: Int) {
   }
 }
 
+// Returns how far the staff and its marks reach in these columns, in the direction of `way`.
+pub fn Page.furthest_row(self, from: Int, to: Int, way: Int) -> Int {
+  var furthest = if way > 0 { 8 } else { 0 }
+  for (row, column), _ in @cells {
+    if from <= column <= to and row * way > furthest * way { furthest = row }
+  }
+
+  furthest
+}
+
 // Returns its lines of text, and the index of the staff's top line among them.
 fn Page.lines(self) -> (List<Text>, Int) {
   var top = 8, bottom = 0, width = 0

@@ -278,7 +278,10 @@ test "any other mark is refused or changes the music, wherever it's put" {
   expect unnoticed(each("@*Oo.~:#bxr01348[]Q!_".char_list())) == ""
 }
 
-test "a mark that stands alone is refused at its own line and column" (seed: u32, bars: BarCount) {
+test "a mark that stands alone is refused at its own place, or at the bracket that it's in" (
+  seed: u32,
+  bars: BarCount,
+) {
   var rng = random.new(seed), lines = type_tune(seed, bars).text.lines().map(line => "{line}")
   var clearings = List<(Int, Int)>()
   for index in 7..lines.size {
@@ -295,9 +298,12 @@ test "a mark that stands alone is refused at its own line and column" (seed: u32
 
   (index, column) = rng.choice(clearings) else panic("there's always room after a staff")
   line = lines[index].pad_end(column + 1)
-  for symbol in "@*|=/\\.~:#bnxr4Q\t♯".chars {
+  bracket = line[..column].find_last('[')
+  is_inside = bracket is some(left) and not line[left..column].has(']')
+  blamed = if is_inside { bracket else column } else { column }
+  for symbol in "@*|=/\\.~:#bnxr4Q\t♯[{if is_inside { "" } else { "]" }}".chars {
     lines[index] = "{line[..column]}{symbol}{line[column + 1..]}"
-    expect problem_in(lines.join("\n")).starts_with("{index + 1}:{column + 1}: ")
+    expect problem_in(lines.join("\n")).starts_with("{index + 1}:{blamed + 1}: ")
   }
 }
 

@@ -37,6 +37,11 @@ data Stem { row: Int, column: Int, shape: Int }
 
 data Complaint { page: Int, column: Int, message: Text }
 
+data Ratio { count: Int, time: Int }
+
+// A note or rest that a bracket covers.
+data Covered { voice: Int, shape: Int, dots: Int, ratio: Ratio }
+
 type Typist {
   rng: random.Rng,
   clef: Text,
@@ -44,6 +49,7 @@ type Typist {
   voices: Int,
   home_row: Int,
   is_crowded: Bool,
+  has_tuplets: Bool,
   pages: List<Page> = [],
   column: Int = 0,
   bar: Int = 1,
@@ -55,6 +61,8 @@ type Typist {
   heard: List<Heard> = [],
   heads: List<Head> = [],  // Those of the current bar.
   mended: List<Head> = [],
+  ratios: [Ratio?; 2] = [none, none],  // Those of the brackets that are being typed.
+  covered: List<Covered> = [],         // Those of the current bar.
 }
 
 fn Typist.one_in(edit self, count: Int) -> Bool { @rng.below(count) == 0 }
@@ -81,6 +89,18 @@ fn Typist.spell(edit self, alteration: Int) -> Text {
 
 fn length_of(shape: Int, dots: Int) -> Int { (whole >> shape) * [4, 6, 7][dots] / 4 }
 
+// Moves a voice's clock on, and returns by how much.
+fn Typist.spend(edit self, voice: Int, shape: Int, dots: Int) -> Int {
+  var length = length_of(shape, dots)
+  if @ratios[voice] is some(ratio) {
+    length = length * ratio.time / ratio.count
+    @covered.push(Covered { voice, shape, dots, ratio })
+  }
+
+  @clocks[voice] += length
+  length
+}
+
 // Returns the rest's row. It's in both of two voices if that's the middle line.
 fn Typist.type_rest(edit self, voices: [Int], shape: Int, dots: Int) -> Int {
   row = match voices {
@@ -92,8 +112,9 @@ fn Typist.type_rest(edit self, voices: [Int], shape: Int, dots: Int) -> Int {
 
   @write(row, @column, "r{1 << shape}{".".repeat(dots)}")
   for voice in voices {
-    if @clocks[voice] == 0 and shape == 0 and dots == 0 { @began_with_r1[voice] = true }
-    @clocks[voice] += length_of(shape, dots)
+    is_plain_r1 = shape == 0 and dots == 0 and @ratios[voice] is none
+    if @clocks[voice] == 0 and is_plain_r1 { @began_with_r1[voice] = true }
+    _ = @spend(voice, shape, dots)
     @held[voice] = none
   }
 
@@ -120,7 +141,6 @@ fn Typist.type_head(edit self, voices: [Int], shape: Int, under: Int = 18) -> In
 
   dots = if @one_in(3) { @rng.between(1, 2) } else { 0 }
   @write(row, @column, @pick(if shape < 2 { "O o" } else { "@ *" }) + ".".repeat(dots))
-  length = length_of(shape, dots)
   (letter, octave) = letter_at(@clef, row)
   alteration = @signs.get(row) else in_key(@sharps, letter)
   for voice in voices {
@@ -134,19 +154,19 @@ fn Typist.type_head(edit self, voices: [Int], shape: Int, under: Int = 18) -> In
       ends_tie: tied_to is not none,
     })
 
+    start = @bar_start + @clocks[voice]
+    length = @spend(voice, shape, dots)
     if tied_to is some(held) {
       reach = if @one_in(2) and held.page == @pages.size - 1 { @column } else { held.column + 1 }
       @pages[held.page].run_tie(row, held.column, reach)
       @heard[held.sound].length += length
     } else {
-      start = @bar_start + @clocks[voice]
       @heard.push(Heard { voice: voice + 1, bar: @bar, start, length, letter, octave, alteration })
     }
 
     sound = tied_to?.sound else @heard.size - 1
     held = Held { page: @pages.size - 1, row, column: @column + 1 + dots, sound }
     @held[voice] = if voices.size == 1 { held } else { none }
-    @clocks[voice] += length
   }
 
   row
@@ -210,8 +230,43 @@ fn Typist.type_beamed_notes(edit self, voice: Int) {
   @type_stems(voice, stems, rows)
 }
 
+// Ends a voice's tuplet, with a bracket over or under all that's been typed since column `first`.
+fn Typist.type_bracket(edit self, voice: Int, first: Int) {
+  Ratio { count, time } = @ratios[voice].take() else panic("a tuplet has begun")
+  is_usual = "2:3 3:2 4:3 5:4 6:4 7:4 8:6 9:8".contains("{count}:{time}")
+  number = if is_usual and not @one_in(3) { "{count}" } else { "{count}:{time}" }
+  left = first - @rng.below(4)
+  right = max(@column - @rng.between(3, 7), left + number.size + 1)
+  way = if @voices == 2 { 1 - 2 * voice } else { 1 - 2 * @rng.below(2) }
+  row = @pages[@pages.size - 1].furthest_row(left, right, way) + way * @rng.between(1, 3)
+  for column in left..right {
+    @write(row, column, if @one_in(4) { " " } else { "-" })
+  }
+
+  @write(row, left, "[")
+  @write(row, @rng.between(left + 1, right - number.size), number)
+  @write(row, right, "]")
+  @column += 1
+}
+
+// The other voice may have notes and tuplets of its own meanwhile.
+fn Typist.type_tuplet(edit self, voice: Int) {
+  count = @rng.between(2, 9)
+  time = if @one_in(2) {
+    [3, 2, 3, 4, 4, 4, 6, 8][count - 2]
+  } else {
+    2 + (count + @rng.below(7) - 1) % 8
+  }
+
+  (first, start) = (@column, @clocks[voice])
+  @ratios[voice] = Ratio { count, time }
+  while @clocks[voice] == start or @one_in(3) { @type_figure() }
+  @type_bracket(voice, first)
+}
+
 fn Typist.type_figure(edit self) {
   voice = @rng.below(@voices)
+  if @has_tuplets and @ratios[voice] is none and @one_in(4) { return @type_tuplet(voice) }
   voices: List<Int> = if @voices == 2 and @one_in(5) { [0, 1] } else { [voice] }
   match @rng.below(5) {
     0 => _ = @type_rest(voices, @rng.below(7), @rng.below(3))
@@ -225,6 +280,14 @@ fn Typist.type_figure(edit self) {
 
 // Adds rests to whichever of two voices is shorter, until they have the same length.
 fn Typist.even_out(edit self) {
+  // Plain rests can't match what's in a tuplet, so the other voice gets a tuplet of its own.
+  for item in copy @covered {
+    (other, first) = (1 - item.voice, @column)
+    @ratios[other] = item.ratio
+    _ = @type_rest([other], item.shape, item.dots)
+    @type_bracket(other, first)
+  }
+
   while @clocks[0] != @clocks[1] {
     voice = if @clocks[0] < @clocks[1] { 0 } else { 1 }
     gap = @clocks[1 - voice] - @clocks[voice]
@@ -318,6 +381,7 @@ fn Typist.type_bar(edit self, allowed: [Int]) -> List<Text> {
   @began_with_r1 = [false, false]
   @signs.clear()
   @heads.clear()
+  @covered.clear()
   messages
 }
 
@@ -374,7 +438,8 @@ pub fn type_tune(seed: u32, bars: BarCount, is_crowded: Bool = false) -> Typed {
   ]
 
   rng.shuffle(edit settings)
-  var typist = Typist { home_row: rng.between(-3, 9), rng, clef, sharps, voices, is_crowded }
+  (home_row, has_tuplets) = (rng.between(-3, 9), rng.below(2) == 0)
+  var typist = Typist { home_row, rng, clef, sharps, voices, is_crowded, has_tuplets }
   pickup: Int? = if has_pickup { whole / unit } else { none }
   complaints = typist.type_bars(bars, beats * whole / unit, pickup)
   (draft, top_lines) = join_pages(settings, typist.pages)
