@@ -118,6 +118,42 @@ const tuplets_in_both = """
 
 test "voice 2's brackets are below the staff" { expect_redrawn(tuplets_in_both) }
 
+// Returns what a drawing's row has in the columns from `left` to `right`, without spaces.
+fn ink(lines: [Str], row: Int, left: Int, right: Int) -> Text {
+  (lines.get(row) else "").pad_end(right + 1)[left..right + 1].replace(" ", "")
+}
+
+test "a drawn bracket is tidy, next to its staff's marks, and beyond them all" (sample: Sample) {
+  tune = sample.tune()
+  var counts = [0, 0]
+  for staff in draw(tune).cut_text("\n\n").1?.split_text("\n\n\n").list() else [] {
+    lines = staff.lines()
+    top = lines.find_where(line => line.starts_with("|")) else panic("a staff has a top line")
+    for row, line in lines {
+      for left, symbol in line.bytes {
+        if symbol != '[' { continue }
+        inside = line[left + 1..].cut(']').0
+        right = left + inside.size + 1
+        number = inside.trim_chars("-")
+        before = inside.find_bytes(number) else panic("it's there")
+        expect before > 0 and inside.size - number.size - 2 * before is 0 | 1
+        expect number.size == 1 or not "2:3 3:2 4:3 5:4 6:4 7:4 8:6 9:8".contains(number)
+
+        away = if row < top { -1 } else { 1 }
+        counts[(away + 1) / 2] += 1
+        expect ink(lines, row - away, left - 1, right + 1) != ""
+        expect ink(lines, row, left - 1, right + 1) == "[{inside}]"
+        for beyond in 1..lines.size { expect ink(lines, row + away * beyond, left, right) == "" }
+      }
+    }
+  }
+
+  for voice, count in counts {
+    events = tune.bars.flat_map(bar => copy bar.voices.get(voice) else [])
+    expect count == events.count(event => event.tuplet?.is_last == true)
+  }
+}
+
 const alphabet = " -|=~@O.:#bnr48/\\\n%[]3"
 
 // `draw` panics unless its drawing reads back, so this also tries tunes that only a typist makes.
