@@ -33,5 +33,7 @@ fn read_bracket(staff: Staff, typed: BracketText) -> Bracket {
 
 // Returns them in the order that they begin, from left to right and then downward.
 pub fn read_brackets(staff: Staff) -> List<Bracket> {
+  claim if succeeds { result.sorted((a, b) => a.cell.column < b.cell.column) }
+
   staff.brackets.sorted_by(typed => typed.cell.column).map(typed => read_bracket(staff, typed))
 }

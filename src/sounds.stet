@@ -36,7 +36,7 @@ spec fn is_listed(notes: [TimedNote], tune: Tune, voice: Int, bar: Int, at: Int)
     and timed.is_tied == note.is_tied
 }
 
-spec fn ends_by(sound: Sound, time: Time) -> Bool {
+spec fn ends_by(sound: Sound, time: Int) -> Bool {
   sound.length > 0 and sound.start + sound.length <= time
 }
 

@@ -11,7 +11,16 @@ pub data Note { pitch: Pitch, is_tied: Bool = false, is_beamed: Bool = false }
 // A note, or a rest if it has none.
 pub data Event { value: Value, note: Note?, tuplet: Tuplet? = none }
 
-pub fn Event.ticks(self) -> RealTicks { @value.real_ticks(@tuplet) }
+pub fn Event.ticks(self) -> RealTicks {
+  // N of them in a tuplet of N:M last exactly as long as M that are in none.
+  claim if @tuplet is some(tuplet) {
+    result * tuplet.ratio.count == @value.ticks() * tuplet.ratio.time
+  } else {
+    result == @value.ticks()
+  }
+
+  @value.real_ticks(@tuplet)
+}
 
 // Has each voice's events, in order. `place` is where the bar began in the text.
 pub data Bar { place: Place, voices: List<List<Event>> }
