@@ -69,7 +69,6 @@ fn cover(edit marks: [Mark], bracket: Bracket, voices: Voices) -> Bool {
   to = marks.partition_point(mark => mark.cell.column <= bracket.right)
   var is_last = true
   for index in reverse from..to {
-    invariant differ_only_in_tuplets(old marks, marks)
     invariant is_last == every later in index..marks.size {
       not covers(bracket, (old marks)[later], voice_of(bracket, voices), voices)
     }
@@ -143,8 +142,6 @@ pub fn add_tuplets(staff: Staff, brackets: [Bracket], edit found: Marks, voices:
 
   var latest: [Bracket?; 2] = [none, none]
   for done, bracket in brackets {
-    invariant found.bar_lines == old found.bar_lines
-      and differ_only_in_tuplets(old found.marks, found.marks)
     invariant are_covered(old found.marks, found.marks, brackets[..done], voices)
     invariant every at in 0..done { is_allowed(brackets, at, old found, voices) }
     invariant every at in 0..done {
