@@ -9,14 +9,19 @@ from fractions import Fraction
 BARS = int(sys.argv[1]) if len(sys.argv) > 1 else 4000
 TOP, BOTTOM = 19, -11  # Stems end here, in positions up from the bottom line.
 
-# Each beat is a list of (flags, dots) that adds up to a quarter.
+# Each beat is its tuplet's number, if any, and a list of (flags, dots). It lasts a quarter.
 BEATS = [
-    [(0, 0)],
-    [(1, 0), (1, 0)],
-    [(1, 1), (2, 0)],
-    [(2, 0), (1, 0), (2, 0)],
-    [(1, 2), (3, 0)],
-    [(4, 0), (3, 1), (2, 0), (1, 0)],
+    ("", [(0, 0)]),
+    ("", [(1, 0), (1, 0)]),
+    ("", [(1, 1), (2, 0)]),
+    ("", [(2, 0), (1, 0), (2, 0)]),
+    ("", [(1, 2), (3, 0)]),
+    ("", [(4, 0), (3, 1), (2, 0), (1, 0)]),
+    ("3", [(1, 0), (1, 0), (1, 0)]),
+    ("5", [(1, 1), (1, 0)]),
+    ("7", [(1, 2), (1, 2)]),
+    ("9", [(1, 0), (1, 0), (3, 0)]),
+    ("6:4", [(0, 1)]),
 ]
 
 
@@ -30,7 +35,9 @@ def type_staff(bars, rng):
     for _ in range(bars):
         heads = []
         for tip, toward_head in [(TOP, -1), (BOTTOM, 1)] * 4:
-            beat, previous_stem, tied_row = rng.choice(BEATS), None, None
+            (number, beat), previous_stem, tied_row = rng.choice(BEATS), None, None
+            if number:
+                write(tip - toward_head, column, f"[{number:-^{8 * len(beat) - 3}}]")
             for index, (flags, dots) in enumerate(beat):
                 if tied_row is None and rng.random() < 0.15:
                     write(4 - 3 * toward_head, column, f"r{4 << flags}{'.' * dots}")
@@ -65,7 +72,7 @@ def type_staff(bars, rng):
         column += 4
 
     rows = []
-    for position in range(TOP, BOTTOM - 1, -1):
+    for position in range(TOP + 1, BOTTOM - 2, -1):
         blank = "-" if position in (0, 2, 4, 6, 8) else " "
         rows.append("".join(cells.get((position, at), blank) for at in range(column)).rstrip())
     return "\n".join(rows), sounds
@@ -92,7 +99,8 @@ assert run(tune, "check") == ""
 expected = sounds_in(tune, 6)
 assert len(expected) == sum(sounds for _, sounds in staves)
 assert all(Fraction(sound[2]) // 1 == int(sound[1]) - 1 for sound in expected)
-assert sounds_in(run(tune, "transpose", "--by", "6"), 0) == expected
+moved = run(tune, "transpose", "--by", "6")
+assert sounds_in(moved, 0) == expected and moved.count("[") == tune.count("[")
 
 # Silent bars can be very long. The note after these is flagged, and starts later than 2^63 ms.
 SILENT = 10 * BARS
@@ -103,3 +111,10 @@ moved = run(tune, "transpose", "--by", "2", exit_code=1)
 assert moved.count("r1") == SILENT
 for text in tune, moved:
     assert run(text, "notes", exit_code=1).split("\t")[-2] == f"{SILENT * 240 * 10**9}.000"
+
+# One bar may hold any number of tuplets, and its last note is still on time.
+COUNT = 7 * BARS
+rows = [" " + "[7] " * COUNT] + [f"|{cell * 2 * COUNT}".replace("r1r1", " O  ") for cell in cells]
+tune = f"time: {4 * BARS}/1\n" + "\n".join(rows)
+for text in tune, run(tune, "transpose", "--by", "2"):
+    assert sounds_in(text, 0)[-1][2:4] == (str(Fraction(4, 7) * (COUNT - 1)), "4/7")

@@ -1,0 +1,17 @@
+title: Amazing Grace
+key: G
+time: 3/4
+pickup: 1/4
+tempo: 80
+
+                   [---3---]
+|-------|------------------------|---------------||
+|       |          |===|===|     |               ||
+|-------|----------|---|---|-----|--|-------|----||
+|       |  |       |   |   |     |  |       |    ||
+|-------|--|-------@---|---|-----|--O-------|----||
+|       |  |           @   |     |          @    ||
+|--|----|--O---------------@-----|---------------||
+|  |    |                        |               ||
+|--|----|------------------------|---------------||
+   @
