@@ -21,7 +21,13 @@ pub fn Mark.tuplet_in(self, voice: Int) -> Tuplet? {
   @tuplets[if voice == 0 { 0 } else { 1 }]
 }
 
-pub fn Mark.ticks_in(self, voice: Int) -> RealTicks { @value.real_ticks(@tuplet_in(voice)) }
+pub fn Mark.ticks_in(self, voice: Int) -> RealTicks {
+  // Only that voice's tuplet changes its length there.
+  spec ratio = @tuplet_in(voice)?.ratio
+  claim result * (ratio?.count else 1) == @value.ticks() * (ratio?.time else 1)
+
+  @value.real_ticks(@tuplet_in(voice))
+}
 
 // A bar line is its column.
 pub data Marks { marks: List<Mark>, bar_lines: List<Int> }
