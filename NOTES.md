@@ -1,8 +1,10 @@
 # Notes
 
 ## Open questions
-- **Are chords, repeats, or changes of clef, key or time wanted?** SPEC.md names none of them, so
-  they're refused.
+- **Should `notes --bars` cut a tie that crosses an end of the passage?** The ticket doesn't say, so
+  rule 3 stands: a sound is listed whole if it starts in the passage, and not at all if it starts
+  earlier. A drawing can't hold half a tie, so `transpose --bars` does cut it. At such a tie, the
+  drawing's own list differs from that of `notes --bars`.
 
 ## Rules that must always hold
 1. A note sounds at the pitch that its row, the clef and the key give it.
@@ -19,8 +21,11 @@
 10. Whatever `transpose` draws is accepted, with the same tuplets, starts and lengths.
 11. A note or rest that a tuplet's bracket covers lasts exactly M/N of its written length. Only the
     seconds are ever rounded, so later notes never drift, however long the tune is.
+12. A note in a passage has the pitch that it has in the whole tune, moved only by the semitones
+    that I asked for.
 
 ## Other rules
+- Chords, repeats, and changes of clef, key or time are refused.
 - Stems separate voices only under `voices: 2`.
 - An accidental reaches both voices. A tie carries it over the bar line for that note alone.
 - Ledger lines are optional, and the widest gap divides two staves.
@@ -69,8 +74,9 @@
   by just that much, and is otherwise full.
 - A tied sound is listed in the bar where it starts. Sounds that start together are listed by voice.
 - A time that's halfway between two milliseconds goes to the even one.
-- Pitches have to be in MIDI's range, C-1 to G9, before and after transposing. A tempo or a number
-  of beats is at most a billion, and `--by` is at most 127 either way.
+- Pitches have to be in MIDI's range, C-1 to G9, before and after transposing. With `--bars`, only
+  the passage has to stay in it, and the message has the whole tune's bar number.
+- A tempo or a number of beats is at most a billion, and `--by` is at most 127 either way.
 - `--by` chooses a key of at most five flats or six sharps, but keeps the key for whole octaves.
   `--to` goes up if both ways are six semitones. Given together, they have to agree, and neither
   changes major to minor.
@@ -81,4 +87,10 @@
 - A redrawn bracket has dashes, and its number near the middle, in the short form if there is one.
   Voice 2's are below the staff and all others above, on the nearest row that clears everything in
   their columns. Neighboring tuplets stay separate.
+- `--bars` takes digits alone, with no sign or spaces. A range that goes past the end is refused
+  once the tune has been read, and as with any refusal, no bars are flagged.
+- A drawn passage keeps `pickup:` only if it begins at bar 1. A short last bar is drawn as it stands
+  either way, so with no pickup it's flagged when the drawing is read.
+- A drawn passage has every note of its bars, at its written length. One that was tied from before
+  the passage gets any accidental that it needs, and a tie out of the passage is left off.
 - Only the first thing that can't be read is reported.
