@@ -4,6 +4,7 @@ import io
 import system
 import ./bar_lengths { wrong_bars }
 import ./drawing { draw }
+import ./passage { Passage, PastTheEnd }
 import ./pitch { Key }
 import ./problem { Problem }
 import ./reader { read_tune }
@@ -13,9 +14,13 @@ import ./tune { Tune }
 
 // Reads a tune that's typed on five-line staves, from FILE or standard input.
 type Command =
-  | notes(file: cli.FileOrDash?)            // write a timed list of the notes
+  | notes(file: cli.FileOrDash?, Listing)   // write a timed list of the notes, or of some --bars
   | check(file: cli.FileOrDash?)            // only flag the bars of the wrong length
   | transpose(file: cli.FileOrDash?, Move)  // redraw the tune in another key
+
+data Listing {
+  bars: Passage?,  // list just bars A to B, or bar A alone, timed from the beginning of bar A
+}
 
 data Move {
   semitones: Semitones?,  // go up by N semitones, or down if N is negative
@@ -23,6 +28,7 @@ data Move {
 } where semitones is not none or key is not none, "give --by, --to or both"
 
 Command is cli.Cli
+Listing is cli.Cli { bars as "--bars A-B" }
 Move is cli.Cli { semitones as "--by N", key as "--to KEY" }
 
 const has_wrong_bars: u8 = 1
@@ -39,7 +45,10 @@ fn report(exit_code: u8, message: Str) -> u8 {
 }
 
 // Bars of the wrong length don't stop the output, since a test tune may have them on purpose.
-fn run(file: cli.FileOrDash?, output_for: fn(Tune) -> Text fails Problem | Mismatch) -> u8 {
+fn run(
+  file: cli.FileOrDash?,
+  output_for: fn(Tune) -> Text fails Problem | Mismatch | PastTheEnd,
+) -> u8 {
   name: Str = file?.file()?.text() else "<stdin>"
   text = read_input(file) catch e { return report(refused, "staves: {e}") }
   tune = read_tune(text) catch Problem(problem) {
@@ -50,6 +59,7 @@ fn run(file: cli.FileOrDash?, output_for: fn(Tune) -> Text fails Problem | Misma
     return match e {
       Problem(problem) => report(refused, "{name}:{problem.describe()}")
       Mismatch(mismatch) => report(refused, "staves: {mismatch.message}")
+      PastTheEnd(past) => report(refused, "staves: {past.message()}")
     }
   }
 
@@ -68,7 +78,7 @@ fn run(file: cli.FileOrDash?, output_for: fn(Tune) -> Text fails Problem | Misma
 fn main() -> u8 {
   command = cli.read<Command>("staves") catch e { return cli.report(e) }
   match command {
-    :notes(file) => run(file, note_list)
+    :notes(file, listing) => run(file, tune => note_list(tune, listing.bars))
     :check(file) => run(file, _ => "")
     :transpose(file, move) => run(file, tune => draw(transpose(tune, move.semitones, move.key)))
   }

@@ -527,6 +527,149 @@ test "transpose moves what the typist meant, and flags the same bars" (
   })
 }
 
+const ode_to_joy = """
+  title: Ode to Joy
+  key: D major
+  time: 4/4
+
+  |-------------------|-------------------|-------------------|-------------------||
+  |                   |                   |                   |                   ||
+  |-------------------|-------------------|-------------------|-------------------||
+  |              |    |  |                |                   |                   ||
+  |----------|---|----|--|---|------------|-------------------|-------------------||
+  |  |   |   |   @    |  @   |   |        |              |    |  |                ||
+  |--|---|---@--------|------@---|---|----|----------|---|----|--|----|\\--|-------||
+  |  @   @            |          @   |    |  |   |   |   @    |  @.   |   |       ||
+  |-------------------|--------------@----|--|---|---@--------|-------@---O-------||
+                                             @   @
+  """
+
+test "notes --bars times a passage from its beginning, and keeps its bars' numbers" with scenarios {
+  stdout = list_of([
+    "1 3 0 1/4 D4 62 0.000 0.500",
+    "1 3 1/4 1/4 D4 62 0.500 1.000",
+    "1 3 1/2 1/4 E4 64 1.000 1.500",
+    "1 3 3/4 1/4 F#4 66 1.500 2.000",
+    "1 4 1 3/8 F#4 66 2.000 2.750",
+    "1 4 11/8 1/8 E4 64 2.750 3.000",
+    "1 4 3/2 1/2 E4 64 3.000 4.000",
+  ])
+
+  with_tool(() => {
+    expect run_command("notes --bars 3-4", input: ode_to_joy) == CommandResult { stdout }
+    expect run_command("notes --bars 1-4", input: ode_to_joy)
+      == run_command("notes", input: ode_to_joy)
+  })
+}
+
+test "one number is that bar alone, and a pickup is bar 1" with scenarios {
+  stdout = list_of([
+    "1 2 0 1/2 G4 67 0.000 1.500",
+    "1 2 1/2 1/12 B4 71 1.500 1.750",
+    "1 2 7/12 1/12 A4 69 1.750 2.000",
+    "1 2 2/3 1/12 G4 67 2.000 2.250",
+  ])
+
+  with_tool(() => {
+    expect run_command("notes --bars 2", input: amazing_grace) == CommandResult { stdout }
+  })
+}
+
+const short_first_bar = """
+  time: 2/4
+  tempo: 60
+  voices: 2
+
+     |          |     |        |
+  |--|-------|--|-----|-----|--|--------||
+  |  |       |  |     |     |  |        ||
+  |--@-------|--|-----@-----|--O--------||
+  |          | #@           |           ||
+  |----------|--------------|-----------||
+  |          |              |           ||
+  |--@-------|--------@-----|--O--------||
+  |  |       |  r4    |     |  |        ||
+  |--|-------|--------|-----|--|--------||
+  """
+
+test "a wrong bar is flagged even if it's outside the passage" with scenarios {
+  stdout = list_of([
+    "1 2 0 1/4 C#5 73 0.000 1.000",
+    "1 2 1/4 1/4 D5 74 1.000 2.000",
+    "2 2 1/4 1/4 G4 67 1.000 2.000",
+    "1 3 1/2 1/2 D5 74 2.000 4.000",
+    "2 3 1/2 1/2 G4 67 2.000 4.000",
+  ])
+
+  stderr = "<stdin>:6:1: bar 1, voice 1 lasts 1/4, but should last 1/2\n"
+    + "<stdin>:6:1: bar 1, voice 2 lasts 1/4, but should last 1/2\n"
+  with_tool(() => {
+    expect run_command("notes --bars 2-3", input: short_first_bar)
+      == CommandResult { exit_code: 1, stdout, stderr }
+  })
+}
+
+// The sharp is tied over two bar lines, and doesn't reach the last note.
+const long_tie = """
+  time: 2/4
+
+  |-----------|------|------------||
+  |           |      |            ||
+  |--@--------|------|------------||
+  |  |  #@~~~~|~~O~~~|~~@    @    ||
+  |--|---|----|--|---|--|----|----||
+  |  |   |    |  |   |  |    |    ||
+  |------|----|--|---|--|----|----||
+  |           |      |            ||
+  |-----------|------|------------||
+  """
+
+test "a tied sound is listed whole, and only in the passage where it starts" with scenarios {
+  (bars, stdout) = each(
+    ("1", list_of(["1 1 0 1/4 D5 74 0.000 0.500", "1 1 1/4 1 C#5 73 0.500 2.500"])),
+    ("2", list_of([])),
+    ("2-3", list_of(["1 3 3/4 1/4 C5 72 1.500 2.000"])),
+  )
+
+  with_tool(() => {
+    expect run_command("notes --bars {bars}", input: long_tie) == CommandResult { stdout }
+  })
+}
+
+test "a range that's malformed or goes past the end is refused" with scenarios {
+  command: Str = "notes"
+  with_tool(() => {
+    for bars in ["3-5", "5", "1-9223372036854775807"] {
+      expect run_command("{command} --bars {bars}", input: ode_to_joy)
+        == CommandResult { exit_code: 2, stderr: "staves: the tune has 4 bars\n" }
+    }
+
+    expect run_command("{command} --bars 2", input: on_staff(["r2"]))
+      == CommandResult { exit_code: 2, stderr: "staves: the tune has 1 bar\n" }
+    for bars in ["3-2", "0", "0-2", "-2", "2-", "1-2-3", "+2", "1-+2", "1.5", "1,2", "x", ""] {
+      refusal = run_command("{command} --bars={bars}", input: ode_to_joy)
+      expect refusal.exit_code == 2 and refusal.stdout == ""
+      expect refusal.stderr.contains("must be a bar or a range of bars")
+    }
+  })
+}
+
+test "a tune is refused for what's outside the passage" with scenarios {
+  command: Str = "notes"
+  with_tool(() => {
+    expect run_command("{command} --bars 1", input: on_staff(["O ! @"]))
+      == CommandResult { exit_code: 2, stderr: "<stdin>:1:7: a filled head needs a stem\n" }
+  })
+}
+
+test "the help shows --bars, which check doesn't take" with scenarios {
+  with_tool(() => {
+    expect run_command("--help").stdout.contains("--bars")
+    expect run_command("notes --help").stdout.contains("--bars A-B")
+    expect_refused("check waltz --bars 1", "staves: unknown option --bars (see --help)")
+  })
+}
+
 fn expect_refused(arguments: Str, message: Str) {
   expect run_command(arguments) == CommandResult { exit_code: 2, stderr: "{message}\n" }
 }

@@ -1,4 +1,5 @@
 // Works out when each note of a tune sounds, and writes the list.
+import ./passage { Passage }
 import ./pitch { Pitch }
 import ./rhythm { Count, Time, fraction, seconds }
 import ./tune { Bar, Event, Tune, duration, events_of, length_of_bar }
@@ -197,6 +198,20 @@ pub fn sounds_of(tune: Tune) -> List<Sound> {
   sounds
 }
 
+// A tied sound belongs to the bar where it starts, so it's never cut at either end of the passage.
+fn sounds_in_passage(tune: Tune, passage: Passage) -> List<Sound> {
+  passage.check_fits(tune)
+  var origin: Time = 0
+  for bar in 0..passage.first - 1 { origin += tune.bar_ticks(bar) }
+  sounds_of(tune)
+    .filter(sound => passage.first <= sound.bar <= passage.last)
+    .map(sound => Sound { ..sound, start: sound.start - origin })
+}
+
+fn listed_sounds(tune: Tune, passage: Passage?) -> List<Sound> {
+  if passage is some(bars) { sounds_in_passage(tune, bars) } else { sounds_of(tune) }
+}
+
 const list_heading = "voice\tbar\tstart\tlength\tpitch\tmidi\tstart_s\tend_s\n"
 
 fn Sound.row(self, tempo: Count) -> Text {
@@ -207,12 +222,15 @@ fn Sound.row(self, tempo: Count) -> Text {
 }
 
 // Returns tab-separated rows under a heading.
-pub fn note_list(tune: Tune) -> Text {
+pub fn note_list(tune: Tune, passage: Passage?) -> Text {
   // Each sound has one row, in order, and nothing else is written.
-  claim result.bytes
-    == list_heading.bytes + sounds_of(tune).flat_map(sound => sound.row(tune.settings.tempo).bytes)
+  claim if succeeds {
+    result.bytes
+      == list_heading.bytes
+        + listed_sounds(tune, passage).flat_map(sound => sound.row(tune.settings.tempo).bytes)
+  }
 
   var list: Text = list_heading
-  for sound in sounds_of(tune) { list.add(sound.row(tune.settings.tempo)) }
+  for sound in listed_sounds(tune, passage) { list.add(sound.row(tune.settings.tempo)) }
   list
 }
