@@ -9,14 +9,14 @@ import ./pitch { Key }
 import ./problem { Problem }
 import ./reader { read_tune }
 import ./sounds { note_list }
-import ./transpose { Mismatch, Semitones, transpose }
+import ./transpose { Mismatch, Semitones, transpose, transpose_passage }
 import ./tune { Tune }
 
 // Reads a tune that's typed on five-line staves, from FILE or standard input.
 type Command =
   | notes(file: cli.FileOrDash?, Listing)   // write a timed list of the notes, or of some --bars
   | check(file: cli.FileOrDash?)            // only flag the bars of the wrong length
-  | transpose(file: cli.FileOrDash?, Move)  // redraw the tune in another key
+  | transpose(file: cli.FileOrDash?, Move)  // redraw the tune, or some --bars, in another key
 
 data Listing {
   bars: Passage?,  // list just bars A to B, or bar A alone, timed from the beginning of bar A
@@ -25,11 +25,15 @@ data Listing {
 data Move {
   semitones: Semitones?,  // go up by N semitones, or down if N is negative
   key: Key?,  // go to this key, such as Bb or F#m, by the shorter way unless --by is given
-} where semitones is not none or key is not none, "give --by, --to or both"
+  bars: Passage?,  // draw just bars A to B, or bar A alone, which needs no --by or --to
+} where semitones is not none or key is not none or bars is not none, "give --by, --to or both"
 
 Command is cli.Cli
 Listing is cli.Cli { bars as "--bars A-B" }
-Move is cli.Cli { semitones as "--by N", key as "--to KEY" }
+
+Move is cli.Cli {
+  semitones as "--by N", key as "--to KEY", bars as "--bars A-B"
+}
 
 const has_wrong_bars: u8 = 1
 const refused: u8 = 2
@@ -38,6 +42,11 @@ const output_lost: u8 = 3
 fn read_input(file: cli.FileOrDash?) -> Text {
   // What isn't UTF-8 becomes U+FFFD, which is refused with its place, unless it's in a comment.
   io.reader_or_stdin(file?.path()).read_all().utf8_lossy()
+}
+
+fn Move.applied_to(self, tune: Tune) -> Tune {
+  passage = @bars else return transpose(tune, @semitones, @key)
+  transpose_passage(tune, passage, @semitones, @key)
 }
 
 fn report(exit_code: u8, message: Str) -> u8 {
@@ -80,6 +89,6 @@ fn main() -> u8 {
   match command {
     :notes(file, listing) => run(file, tune => note_list(tune, listing.bars))
     :check(file) => run(file, _ => "")
-    :transpose(file, move) => run(file, tune => draw(transpose(tune, move.semitones, move.key)))
+    :transpose(file, move) => run(file, tune => draw(move.applied_to(tune)))
   }
 }

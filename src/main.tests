@@ -636,8 +636,124 @@ test "a tied sound is listed whole, and only in the passage where it starts" wit
   })
 }
 
+test "transpose --bars alone moves nothing, and drops a pickup that's left behind" with scenarios {
+  drawn = """
+    title: Amazing Grace
+    clef: treble
+    key: G major
+    time: 3/4
+    tempo: 80
+
+             [----3----]
+    |---------------------|---------------||
+    |         |===|===|   |               ||
+    |---------|---|---|---|---------|-----||
+    |  |      |   |   |   |         |     ||
+    |--|------@---|---|---|--O------|-----||
+    |  |          @   |   |  |      @     ||
+    |--O--------------@---|--|------------||
+    |                     |  |            ||
+    |---------------------|---------------||
+    """
+
+  with_tool(() => {
+    expect run_command("transpose --bars 2-3", input: amazing_grace)
+      == CommandResult { stdout: "{drawn}\n" }
+  })
+}
+
+test "a passage that begins at bar 1 keeps the pickup" with scenarios {
+  drawn = """
+    title: Amazing Grace
+    clef: treble
+    key: A major
+    time: 3/4
+    pickup: 1/4
+    tempo: 80
+
+                      [----3----]
+    |--------|---------------------||
+    |        |                     ||
+    |--------|--|------------------||
+    |        |  |      @           ||
+    |--------|--|------|---@-------||
+    |  |     |  O      |   |   @   ||
+    |--|-----|---------|---|---|---||
+    |  |     |         |   |   |   ||
+    |--@-----|---------|===|===|---||
+    """
+
+  with_tool(() => {
+    expect run_command("transpose --bars 1-2 --to A", input: amazing_grace)
+      == CommandResult { stdout: "{drawn}\n" }
+  })
+}
+
+test "transpose --bars moves a single bar" with scenarios {
+  drawn = """
+    title: Ode to Joy
+    clef: treble
+    key: C major
+    time: 4/4
+    tempo: 120
+
+    |--------------------------||
+    |                          ||
+    |--------------------------||
+    |  |                       ||
+    |--|-----|-----------------||
+    |  |     |     |           ||
+    |--@-----|-----|-----|-----||
+    |        @     |     |     ||
+    |--------------@-----|-----||
+                         @
+    """
+
+  with_tool(() => {
+    expect run_command("transpose --by -2 --bars 2", input: ode_to_joy)
+      == CommandResult { stdout: "{drawn}\n" }
+  })
+}
+
+test "a drawn passage cuts the ties at its ends, and keeps their pitches" with scenarios {
+  (bars, stdout) = each(
+    ("1", list_of(["1 1 0 1/4 D5 74 0.000 0.500", "1 1 1/4 1/4 C#5 73 0.500 1.000"])),
+    ("2", list_of(["1 1 0 1/2 C#5 73 0.000 1.000"])),
+    ("2-3", list_of(["1 1 0 3/4 C#5 73 0.000 1.500", "1 2 3/4 1/4 C5 72 1.500 2.000"])),
+    ("3", list_of(["1 1 0 1/4 C#5 73 0.000 0.500", "1 1 1/4 1/4 C5 72 0.500 1.000"])),
+  )
+
+  with_tool(() => {
+    drawn = run_command("transpose --bars {bars}", input: long_tie)
+    expect drawn.exit_code == 0 and drawn.stderr == ""
+    expect run_command("notes", input: drawn.stdout) == CommandResult { stdout }
+  })
+}
+
+test "a short last bar is drawn as it stands, with or without the pickup" with scenarios {
+  input = "time: 3/4\npickup: 1/4\n" + on_staff(["r4 ! r1 ! r2"])
+  with_tool(() => {
+    expect run_command("transpose --bars 1-3", input: input)
+      == run_command("transpose --by 0", input: input)
+    drawn = run_command("transpose --bars 2-3", input: input)
+    expect drawn.exit_code == 0
+    expect run_command("check", input: drawn.stdout).stderr
+      .ends_with("bar 2 lasts 1/2, but should last 3/4\n")
+  })
+}
+
+test "only the passage has to stay in range, and its bars keep their numbers" with scenarios {
+  with_tool(() => {
+    expect run_command("transpose waltz --bars 2 --by 60").exit_code == 0
+    expect_refused(
+      "transpose waltz --bars 2 --by 61",
+      "waltz:5:16: bar 2 would have Ab9, which is outside MIDI's range",
+    )
+  })
+}
+
 test "a range that's malformed or goes past the end is refused" with scenarios {
-  command: Str = "notes"
+  command: Str = each("notes", "transpose")
   with_tool(() => {
     for bars in ["3-5", "5", "1-9223372036854775807"] {
       expect run_command("{command} --bars {bars}", input: ode_to_joy)
@@ -655,7 +771,7 @@ test "a range that's malformed or goes past the end is refused" with scenarios {
 }
 
 test "a tune is refused for what's outside the passage" with scenarios {
-  command: Str = "notes"
+  command: Str = each("notes", "transpose")
   with_tool(() => {
     expect run_command("{command} --bars 1", input: on_staff(["O ! @"]))
       == CommandResult { exit_code: 2, stderr: "<stdin>:1:7: a filled head needs a stem\n" }
@@ -666,6 +782,7 @@ test "the help shows --bars, which check doesn't take" with scenarios {
   with_tool(() => {
     expect run_command("--help").stdout.contains("--bars")
     expect run_command("notes --help").stdout.contains("--bars A-B")
+    expect run_command("transpose --help").stdout.contains("--bars A-B")
     expect_refused("check waltz --bars 1", "staves: unknown option --bars (see --help)")
   })
 }

@@ -1,5 +1,6 @@
 // The run of bars that `--bars` asks for.
-import ./tune { Tune }
+import ./settings { Settings }
+import ./tune { Event, Tune }
 
 // Bars count from 1, as in the note list.
 pub type BarNumber = Int where it >= 1
@@ -31,4 +32,18 @@ pub fn PastTheEnd.message(self) -> Text {
 
 pub fn Passage.check_fits(self, tune: Tune) {
   if @last > tune.bars.size { fail PastTheEnd { bar_count: tune.bars.size } }
+}
+
+fn untie_last(edit events: [Event]) {
+  if events.is_empty() { return }
+  if edit events[events.size - 1].note is some(note) { note.is_tied = false }
+}
+
+// Returns the passage as a tune of its own. A tie that leaves it has no note to end on, and is cut.
+pub fn Passage.cut_from(self, tune: Tune) -> Tune {
+  @check_fits(tune)
+  var bars = copy tune.bars[@first - 1..@last]
+  for edit events in bars[bars.size - 1].voices { untie_last(edit events) }
+  pickup = if @first == 1 { tune.settings.pickup } else { none }
+  Tune { settings: Settings { ..tune.settings, pickup }, bars }
 }

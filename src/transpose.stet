@@ -1,4 +1,5 @@
 // Moves a tune to another key.
+import ./passage { BarNumber, Passage }
 import ./pitch { Key, Pitch }
 import ./settings { Settings }
 import ./tune { Bar, Event, Note, Tune }
@@ -128,7 +129,7 @@ spec fn stays_in_range(tune: Tune, semitones: Int) -> Bool {
   }
 }
 
-fn check_range(tune: Tune) {
+fn check_range(tune: Tune, first_bar: BarNumber) {
   claim succeeds == stays_in_range(tune, 0)
 
   for index, bar in tune.bars {
@@ -136,7 +137,7 @@ fn check_range(tune: Tune) {
       for event in events {
         if event.note is some(note) and not note.pitch.is_in_range() {
           fail bar.place.problem(
-            "bar {index + 1} would have {note.pitch.name()}, which is outside MIDI's range"
+            "bar {first_bar + index} would have {note.pitch.name()}, which is outside MIDI's range"
           )
         }
       }
@@ -145,7 +146,13 @@ fn check_range(tune: Tune) {
 }
 
 // Works out whichever of the semitones and the key wasn't asked for. With neither, nothing moves.
-pub fn transpose(tune: Tune, asked_semitones: Semitones?, asked_key: Key?) -> Tune {
+// `first_bar` is the number that a message gives the tune's first bar.
+pub fn transpose(
+  tune: Tune,
+  asked_semitones: Semitones?,
+  asked_key: Key?,
+  first_bar: BarNumber = 1,
+) -> Tune {
   // The tune moves as far as was asked, and only its key setting changes.
   spec way_to_key = semitones_between(tune.settings.key, asked_key else tune.settings.key)
   spec distance = asked_semitones else way_to_key
@@ -184,6 +191,15 @@ pub fn transpose(tune: Tune, asked_semitones: Semitones?, asked_key: Key?) -> Tu
   }
 
   moved = transposed(tune, semitones, key)
-  check_range(moved)
+  check_range(moved, first_bar)
   moved
+}
+
+pub fn transpose_passage(
+  tune: Tune,
+  passage: Passage,
+  asked_semitones: Semitones?,
+  asked_key: Key?,
+) -> Tune {
+  transpose(passage.cut_from(tune), asked_semitones, asked_key, first_bar: passage.first)
 }
