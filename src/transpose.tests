@@ -62,3 +62,19 @@ test "a redrawn tune sounds the same, only higher or lower" (sample: Sample, sem
     == sounds_of(tune)
       .map(sound => (sound.voice, sound.start, sound.length, sound.pitch.midi() + semitones))
 }
+
+fn pitches_of(bars: [Bar]) -> List<List<List<Pitch?>>> {
+  bars.map(bar => bar.voices.map(events => events.map(event => event.note?.pitch)))
+}
+
+test "a passage can begin and end at any bar line, and is drawn with the same pitches" (
+  sample: Sample,
+) {
+  tune = sample.tune()
+  for first in 1..=tune.bars.size {
+    for last in first..=min(first + 2, tune.bars.size) {
+      drawn = read_tune(draw(transpose_passage(tune, Passage { first, last }, none, none)))
+      expect pitches_of(drawn.bars) == pitches_of(tune.bars[first - 1..last])
+    }
+  }
+}

@@ -16,7 +16,12 @@ pub data Typed {
   complaints: Text,
   draft: Text,
   mistimed: Text?,
+  bar_starts: List<Int>,
+  parts: List<Part>,
 }
+
+// What one written note adds to a sound. `sound` is the same for notes that are tied together.
+pub data Part { sound: Int, heard: Heard }
 
 // A note in one voice. `alteration` is what the page gives it if it doesn't end a tie.
 data Head {
@@ -59,6 +64,8 @@ type Typist {
   signs: Map<Int, Int> = Map(),
   held: [Held?; 2] = [none, none],
   heard: List<Heard> = [],
+  parts: List<Part> = [],
+  bar_starts: List<Int> = [],
   heads: List<Head> = [],  // Those of the current bar.
   mended: List<Head> = [],
   ratios: [Ratio?; 2] = [none, none],  // Those of the brackets that are being typed.
@@ -165,6 +172,7 @@ fn Typist.type_head(edit self, voices: [Int], shape: Int, under: Int = 18) -> In
     }
 
     sound = tied_to?.sound else @heard.size - 1
+    @parts.push(Part { sound, heard: Heard { ..@heard[sound], bar: @bar, start, length } })
     held = Held { page: @pages.size - 1, row, column: @column + 1 + dots, sound }
     @held[voice] = if voices.size == 1 { held } else { none }
   }
@@ -376,6 +384,7 @@ fn Typist.type_bar(edit self, allowed: [Int]) -> List<Text> {
   }
 
   @bar += 1
+  @bar_starts.push(@bar_start)
   @bar_start += longest
   @clocks = [0, 0]
   @began_with_r1 = [false, false]
@@ -455,8 +464,29 @@ pub fn type_tune(seed: u32, bars: BarCount, is_crowded: Bool = false) -> Typed {
       .map(head => "{top_lines[head.page] + 8 - head.row}:{head.column + 1}"),
     heard: typist.heard.sorted_by(sound => (sound.start, sound.voice)),
     tempo,
+    bar_starts: typist.bar_starts,
+    parts: typist.parts,
     complaints: complaints
       .map(wrong => "<stdin>:{top_lines[wrong.page]}:{wrong.column + 1}: {wrong.message}\n")
       .join(""),
   }
+}
+
+// What `notes --bars` should list.
+pub fn Typed.heard_in(self, first: Int, last: Int) -> List<Heard> {
+  @heard
+    .filter(sound => first <= sound.bar <= last)
+    .map(sound => Heard { ..sound, start: sound.start - @bar_starts[first - 1] })
+}
+
+// What these bars would sound like if no others had been typed.
+pub fn Typed.heard_alone(self, first: Int, last: Int) -> List<Heard> {
+  var sounds = Map<Int, Heard>()
+  for Part { sound, heard } in @parts {
+    if heard.bar < first or heard.bar > last { continue }
+    (bar, start) = (heard.bar - first + 1, heard.start - @bar_starts[first - 1])
+    sounds.get_or_insert(sound, Heard { ..heard, bar, start, length: 0 }).length += heard.length
+  }
+
+  sounds.values().sorted_by(sound => (sound.start, sound.voice))
 }
