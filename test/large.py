@@ -85,8 +85,8 @@ def run(text, *arguments, exit_code=0):
     return done.stdout
 
 
-def sounds_in(text, semitones):
-    rows = [line.split("\t") for line in run(text, "notes").splitlines()[1:]]
+def sounds_in(text, semitones, *options):
+    rows = [line.split("\t") for line in run(text, "notes", *options).splitlines()[1:]]
     return [(*row[:4], int(row[5]) + semitones, *row[6:]) for row in rows]
 
 
@@ -102,6 +102,18 @@ assert all(Fraction(sound[2]) // 1 == int(sound[1]) - 1 for sound in expected)
 moved = run(tune, "transpose", "--by", "6")
 assert sounds_in(moved, 0) == expected and moved.count("[") == tune.count("[")
 
+# Each bar lasts a whole note and holds its own ties, so a passage is the same rows, only earlier.
+first, last = BARS // 4, BARS - 1
+passage = [
+    (voice, int(bar), Fraction(start) - (first - 1), length, midi)
+    for voice, bar, start, length, midi, *_ in expected
+    if first <= int(bar) <= last
+]
+listed = sounds_in(tune, 6, "--bars", f"{first}-{last}")
+drawn = sounds_in(run(tune, "transpose", "--bars", f"{first}-{last}", "--by", "6"), 0)
+for rows, skipped in (listed, 0), (drawn, first - 1):
+    assert passage == [(row[0], int(row[1]) + skipped, Fraction(row[2]), *row[3:5]) for row in rows]
+
 # Silent bars can be very long. The note after these is flagged, and starts later than 2^63 ms.
 SILENT = 10 * BARS
 cells = ["--", "  ", "--", "r1", "--", "  ", "--", "  ", "--"]
@@ -109,8 +121,10 @@ rows = [f"|{cell}" * SILENT + f"|{cell.replace('r1', 'O')}" for cell in cells]
 tune = "time: 1000000000/1\ntempo: 1\n" + "\n".join(rows)
 moved = run(tune, "transpose", "--by", "2", exit_code=1)
 assert moved.count("r1") == SILENT
-for text in tune, moved:
+for text, pitch in (tune, "C5\t72"), (moved, "D5\t74"):
     assert run(text, "notes", exit_code=1).split("\t")[-2] == f"{SILENT * 240 * 10**9}.000"
+    alone = run(text, "notes", "--bars", str(SILENT + 1), exit_code=1)
+    assert alone.endswith(f"\n1\t{SILENT + 1}\t0\t1\t{pitch}\t0.000\t240.000\n")
 
 # One bar may hold any number of tuplets, and its last note is still on time.
 COUNT = 7 * BARS
