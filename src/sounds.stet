@@ -47,6 +47,10 @@ spec fn are_in_turn(notes: [TimedNote]) -> Bool {
   }
 }
 
+spec fn waits_for_bar(tune: Tune, sound: Sound) -> Bool {
+  sound.bar >= 1 and sound.start >= time_before(tune, sound.bar - 1)
+}
+
 fn timed_notes(tune: Tune, voice: Int) -> List<TimedNote> {
   // Every note of the voice is there once, in order, and nothing else is.
   claim result.size == notes_in_bars(tune.bars, voice)
@@ -56,7 +60,9 @@ fn timed_notes(tune: Tune, voice: Int) -> List<TimedNote> {
 
   // Each ends before the next begins.
   claim are_in_turn(result)
-  claim every note in result { note.sound.voice == voice + 1 }
+  claim every note in result {
+    note.sound.voice == voice + 1 and waits_for_bar(tune, note.sound)
+  }
 
   var notes = List<TimedNote>(), bar_start: Time = 0
   for index, bar in tune.bars {
@@ -67,6 +73,7 @@ fn timed_notes(tune: Tune, voice: Int) -> List<TimedNote> {
     for next, event in bar.voices[voice] {
       invariant every note in notes { note.sound.voice == voice + 1 and ends_by(note.sound, start) }
       invariant every note in notes { ends_by(note.sound, bar_start + length_of_bar(tune, index)) }
+      invariant every note in notes { waits_for_bar(tune, note.sound) }
       invariant start == bar_start + duration(bar.voices[voice][..next])
       invariant notes.size
         == notes_in_bars(tune.bars[..index], voice) + notes_in(bar.voices[voice][..next])
@@ -131,9 +138,9 @@ fn join_ties(notes: [TimedNote]) -> List<Sound> {
   // No sounding time is gained or lost.
   claim result.sum(sound => sound.length) == total_length(notes)
 
-  // Joining brings in no other voice, and doesn't run one sound into the next.
+  // Each sound begins as one of the notes does, and doesn't run into the next sound.
   claim every sound in result {
-    any note in notes { sound.voice == note.sound.voice }
+    any note in notes { sound == Sound { ..note.sound, length: sound.length } }
   }
 
   claim if are_in_turn(notes) { never_overlap(result) }
@@ -142,7 +149,7 @@ fn join_ties(notes: [TimedNote]) -> List<Sound> {
   for index, note in notes {
     invariant 0 <= start <= index and (start == 0 or not notes[start - 1].is_tied)
     invariant every sound in sounds {
-      any other in notes { sound.voice == other.sound.voice }
+      any other in notes { sound == Sound { ..other.sound, length: sound.length } }
     }
 
     invariant if are_in_turn(notes) { never_overlap(sounds) }
@@ -169,7 +176,7 @@ fn join_ties(notes: [TimedNote]) -> List<Sound> {
 
 fn sounds_in_voice(tune: Tune, voice: Int) -> List<Sound> {
   claim result == join_ties(timed_notes(tune, voice))
-  claim every sound in result { sound.voice == voice + 1 }
+  claim every sound in result { sound.voice == voice + 1 and waits_for_bar(tune, sound) }
 
   // A voice never has two sounds at once, even if its bars have the wrong lengths.
   claim never_overlap(result)
@@ -192,23 +199,62 @@ pub fn sounds_of(tune: Tune) -> List<Sound> {
     }
   }
 
+  claim every sound in result { waits_for_bar(tune, sound) }
+
   var sounds = List<Sound>()
   for voice in 0..tune.settings.voices { sounds.append(sounds_in_voice(tune, voice)) }
   sounds.sort_by(sound => sound.start)
   sounds
 }
 
+proof fn bars_begin_in_order(tune: Tune, earlier: Int, later: Int) {
+  require 0 <= earlier <= later
+
+  claim time_before(tune, earlier) <= time_before(tune, later)
+
+  if earlier < later { bars_begin_in_order(tune, earlier, later - 1) }
+}
+
 // A tied sound belongs to the bar where it starts, so it's never cut at either end of the passage.
 fn sounds_in_passage(tune: Tune, passage: Passage) -> List<Sound> {
+  claim succeeds == (passage.last <= tune.bars.size)
+
+  // It has just the whole tune's sounds that start in those bars, in order. All that changes is
+  // that their starts count from the first of them.
+  spec wanted = sounds_of(tune).filter(sound => passage.first <= sound.bar <= passage.last)
+  claim if succeeds {
+    result.size == wanted.size and every index in 0..result.size {
+      result[index].start == wanted[index].start - time_before(tune, passage.first - 1)
+        and result[index] == Sound { ..wanted[index], start: result[index].start }
+    }
+  }
+
+  // Nothing that's listed starts before the passage does.
+  claim if succeeds {
+    every sound in result { sound.start >= 0 }
+  }
+
   passage.check_fits(tune)
   var origin: Time = 0
-  for bar in 0..passage.first - 1 { origin += tune.bar_ticks(bar) }
+  for bar in 0..passage.first - 1 {
+    invariant origin == time_before(tune, bar)
+
+    origin += tune.bar_ticks(bar)
+  }
+
+  prove every sound in wanted { sound.start >= origin } by {
+    bars_begin_in_order(tune, passage.first - 1, sound.bar - 1)
+  }
+
   sounds_of(tune)
     .filter(sound => passage.first <= sound.bar <= passage.last)
     .map(sound => Sound { ..sound, start: sound.start - origin })
 }
 
 fn listed_sounds(tune: Tune, passage: Passage?) -> List<Sound> {
+  claim if passage is none { succeeds and result == sounds_of(tune) }
+  claim if succeeds and passage is some(bars) { result == sounds_in_passage(tune, bars) }
+
   if passage is some(bars) { sounds_in_passage(tune, bars) } else { sounds_of(tune) }
 }
 

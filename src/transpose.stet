@@ -2,7 +2,7 @@
 import ./passage { BarNumber, Passage }
 import ./pitch { Key, Pitch }
 import ./settings { Settings }
-import ./tune { Bar, Event, Note, Tune }
+import ./tune { Bar, Event, Note, Tune, events_of }
 
 // Any more would take every note out of MIDI's range.
 pub type Semitones = Int where -127 <= it <= 127
@@ -119,8 +119,13 @@ fn transposed(tune: Tune, semitones: Semitones, key: Key) -> Tune {
 // The new key doesn't go with the tune's mode, or with the number of semitones.
 pub data Mismatch { message: Text }
 
-spec fn stays_in_range(tune: Tune, semitones: Int) -> Bool {
-  every bar in tune.bars {
+spec fn suits_key(from: Key, semitones: Int, asked_key: Key?) -> Bool {
+  key = asked_key else return true
+  moves_tonic(from, semitones, key)
+}
+
+spec fn stays_in_range(bars: [Bar], semitones: Int) -> Bool {
+  every bar in bars {
     every events in bar.voices {
       every event in events {
         if event.note is some(note) { 0 <= note.pitch.midi() + semitones <= 127 }
@@ -130,10 +135,16 @@ spec fn stays_in_range(tune: Tune, semitones: Int) -> Bool {
 }
 
 fn check_range(tune: Tune, first_bar: BarNumber) {
-  claim succeeds == stays_in_range(tune, 0)
+  claim succeeds == stays_in_range(tune.bars, 0)
 
   for index, bar in tune.bars {
-    for events in bar.voices {
+    invariant stays_in_range(tune.bars[..index], 0)
+
+    for voice, events in bar.voices {
+      invariant every done in bar.voices[..voice] {
+        every event in done { event.note?.pitch.is_in_range() != false }
+      }
+
       for event in events {
         if event.note is some(note) and not note.pitch.is_in_range() {
           fail bar.place.problem(
@@ -168,12 +179,7 @@ pub fn transpose(
 
   // A move is only refused if it can't lead to the key that was asked for, or leaves MIDI's range.
   claim succeeds
-    == (stays_in_range(tune, distance)
-      and (if asked_key is some(key) {
-        moves_tonic(tune.settings.key, distance, key)
-      } else {
-        true
-      }))
+    == (stays_in_range(tune.bars, distance) and suits_key(tune.settings.key, distance, asked_key))
 
   from = tune.settings.key
   semitones = asked_semitones else semitones_between(from, asked_key else from)
@@ -195,11 +201,53 @@ pub fn transpose(
   moved
 }
 
+// The MIDI number of one of a bar's events, or none if there's no such note.
+spec fn midi_at(bar: Bar, voice: Int, at: Int) -> Int? {
+  events_of(bar, voice).get(at)?.note?.pitch.midi()
+}
+
 pub fn transpose_passage(
   tune: Tune,
   passage: Passage,
   asked_semitones: Semitones?,
   asked_key: Key?,
 ) -> Tune {
+  spec way_to_key = semitones_between(tune.settings.key, asked_key else tune.settings.key)
+  spec distance = asked_semitones else way_to_key
+  claim if succeeds { is_moved_tune(passage.cut_from(tune), result, distance) }
+  claim if succeeds {
+    result.settings
+        == Settings { ..passage.cut_from(tune).settings, key: asked_key else result.settings.key }
+      and moves_tonic(tune.settings.key, distance, result.settings.key)
+  }
+
+  // If no move is asked for, nothing moves.
+  claim if succeeds and asked_semitones is none and asked_key is none {
+    distance == 0 and result.settings.key == tune.settings.key
+  }
+
+  // Each note has the pitch that it has in the whole tune, moved only as far as was asked.
+  claim if succeeds {
+    every index in 0..result.bars.size {
+      every voice: Int {
+        every at: Int {
+          was = midi_at(tune.bars[passage.first - 1 + index], voice, at)
+          now = midi_at(result.bars[index], voice, at)
+          if was is some(midi) {
+            now is some(moved) and moved == midi + distance
+          } else {
+            now is none
+          }
+        }
+      }
+    }
+  }
+
+  // What's outside the passage can't keep it from being moved.
+  claim succeeds
+    == (passage.last <= tune.bars.size
+      and stays_in_range(tune.bars[passage.first - 1..passage.last], distance)
+      and suits_key(tune.settings.key, distance, asked_key))
+
   transpose(passage.cut_from(tune), asked_semitones, asked_key, first_bar: passage.first)
 }
