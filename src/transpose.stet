@@ -138,8 +138,6 @@ fn check_range(tune: Tune, first_bar: BarNumber) {
   claim succeeds == stays_in_range(tune.bars, 0)
 
   for index, bar in tune.bars {
-    invariant stays_in_range(tune.bars[..index], 0)
-
     for voice, events in bar.voices {
       invariant every done in bar.voices[..voice] {
         every event in done { event.note?.pitch.is_in_range() != false }

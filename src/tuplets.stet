@@ -143,7 +143,6 @@ pub fn add_tuplets(staff: Staff, brackets: [Bracket], edit found: Marks, voices:
   var latest: [Bracket?; 2] = [none, none]
   for done, bracket in brackets {
     invariant are_covered(old found.marks, found.marks, brackets[..done], voices)
-    invariant every at in 0..done { is_allowed(brackets, at, old found, voices) }
     invariant every at in 0..done {
       latest[voice_of(brackets[at], voices)] is some(last) and brackets[at].right <= last.right
     }
