@@ -54,6 +54,30 @@ With no file, it reads standard input. Every command flags wrong bars on standar
 `tune.txt:5:21: bar 2 lasts 3/4, but should last 1`, still writes its output, and exits with 1. It
 exits with 2 if the tune or the command line is refused, and with 3 if output was lost.
 
+## Just some of the bars
+
+`notes` and `transpose` take `--bars A-B`, for bars A to B, or `--bars A` for one bar. Bars are
+numbered as in the note list, and times count from the beginning of bar A:
+
+```
+$ out/staves notes examples/grace.txt --bars 3
+voice	bar	start	length	pitch	midi	start_s	end_s
+1	3	0	1/2	B4	71	0.000	1.500
+1	3	1/2	1/4	A4	69	1.500	2.250
+```
+
+```
+out/staves transpose examples/joy.txt --bars 3-4           # draw them as a tune of their own
+out/staves transpose examples/joy.txt --bars 3-4 --by -2   # and move them down a tone
+```
+
+The whole tune is still read, so its refusals and wrong bars are reported wherever they are. A range
+that goes past the end is refused. The drawing keeps `pickup:` only if A is 1.
+
+If a tie crosses an end of the passage, `notes` lists its sound whole if it starts in the passage,
+and otherwise not at all. `transpose` draws just the notes that are inside, at the same pitch, and
+leaves off the tie that crosses.
+
 ## The notation
 
 Settings come first, and each may be left out. A line that begins with `%` is a comment. It may be
@@ -156,7 +180,8 @@ with the rows of the note list, or with the transposed tune. They cover every ca
 - Dots and time signatures give exact lengths. A note or rest in a tuplet of N:M lasts exactly M/N
   of its written length, and everything below goes by those real lengths.
 - Each chain of tied notes becomes one sound, whose length is the sum of theirs, and each other note
-  is a sound by itself. The list has one row for each sound and no others, in order of their starts.
+  is a sound by itself. The whole tune's list has one row for each sound and no others, in order of
+  their starts.
 - A sound has the voice, bar and pitch of its first note. It starts after the earlier bars, and its
   voice's earlier notes and rests in that bar. No voice has two sounds at once.
 - A time is turned into the nearest millisecond.
@@ -167,6 +192,17 @@ with the rows of the note list, or with the transposed tune. They cover every ca
 - Transposing moves every MIDI number by the same semitones, takes the key's tonic along, and leaves
   lengths, rests, ties, beams, tuplets, bars and voices as they were. A move is refused if it leaves
   MIDI's range or can't lead to the key that was asked for, and only then.
+
+**Proved, of a passage:**
+- Its list has just the whole tune's sounds that start in its bars, in the same order. Only their
+  starts change, by the time before its first bar, and none is negative.
+- Made into a tune of its own, it has just its bars, and loses only a tie that leaves it, and the
+  pickup unless it begins at bar 1. No tie is left open, and every bar but its last lasts as long as
+  it did.
+- Each of its notes has the MIDI number that it has in the whole tune, moved by just the semitones
+  that were asked for.
+- A list is refused just when the passage goes past the end. A move is also refused if the passage
+  itself leaves MIDI's range or the key doesn't fit, and for nothing else.
 
 **Checked on every run:** a character of a staff that wasn't read as part of a mark is refused,
 unless it's a space or a dash. `transpose` reads its drawing back, and stops with no output unless
@@ -181,11 +217,12 @@ it's the transposed tune, with the same tuplets.
 - The text in a row of the list: the order of its columns, note names, fractions and seconds.
 - How transposed notes and keys are spelled, where brackets are drawn, and that every tune can be
   drawn.
-- The command line, messages, exit codes, and writing the output.
+- The command line, including the text after `--bars`, messages and their bar numbers, exit codes,
+  and writing the output.
 
 The tests have two models that share no code with the program. A typist (src/typist.tests) types
-random tunes in every clef and key, and says exactly what should be printed for them. A plain second
-reader (src/plain_reader.tests) has to agree with the program on typed, drawn and damaged tunes, and
-on each mark added to each cell of one tune. Both follow this page, so they can't show that the
-notation itself is what's wanted. A tune of 4,000 dense bars also goes through the built program,
-and so do one of 40,000 silent bars and a single bar of 28,000 tuplets.
+random tunes in every clef and key, and says exactly what should be printed for them and their
+passages. A plain second reader (src/plain_reader.tests) has to agree with the program on typed,
+drawn and damaged tunes, and on each mark added to each cell of one tune. Both follow this page, so
+they can't show that the notation itself is what's wanted. A tune of 4,000 dense bars also goes
+through the built program, and so do one of 40,000 silent bars and a single bar of 28,000 tuplets.
