@@ -269,6 +269,8 @@ fn Sound.row(self, tempo: Count) -> Text {
 
 // Returns tab-separated rows under a heading.
 pub fn note_list(tune: Tune, passage: Passage?) -> Text {
+  claim fails == (passage is some(bars) and bars.last > tune.bars.size)
+
   // Each sound has one row, in order, and nothing else is written.
   claim if succeeds {
     result.bytes
