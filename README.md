@@ -158,23 +158,24 @@ nest or cross a bar line, but ties and beams may run into and out of them.
 
 ## What's proved, and what's tested
 
-The proofs begin with the notes, rests, brackets and bar lines that were found on a staff, and end
-with the rows of the note list, or with the transposed tune. They cover every call that returns.
+The proofs begin once the notes, rests, brackets and bar lines have been found on a staff. They end
+before a row of the list is written out, or a staff is drawn. They don't rule out a crash.
 
 **Proved, of reading:**
 - On a staff that isn't refused, each note and rest goes into one bar, the one between its bar
   lines. In a bar, each voice gets just its own, in order and with their lengths and tuplets, and
   none is left out.
-- A bracket puts just the notes and rests of its voice and columns in its tuplet, which ends with
-  the last of them. Brackets that have been read are refused if one covers nothing, spans a bar
-  line, or shares a column with another of its voice, and only then.
+- A bracket's tuplet has just the notes and rests of its voice that are in its columns. A bracket
+  that's correctly typed is refused if it covers nothing, spans a bar line, or shares a column with
+  another of its voice, and only then.
 - The clefs put G4, F3 and middle C on their lines, and each row is the next white key. MIDI numbers
-  count the piano's keys from middle C, which is 60. Keys follow the order of sharps and flats.
+  count the piano's keys from middle C, which is 60. A key's sharps or flats come in the usual
+  order.
 - A note takes the nearest accidental to its left on its row in its bar, or else the key's, unless
   it ends a tie. Then it has the pitch of the note that it's tied to. No tie is left open.
-- If two voices' notes and rests add up to the same real length in a bar that's accepted, each note
-  has the accidental that sounded last on its row, or else the key's, unless it ends a tie. A bar is
-  only refused for its timing if a note breaks that rule.
+- If two voices' notes and rests add up to the same length in a bar that's accepted, no note would
+  have another pitch if the accidentals went by the timing and not by the page. A bar is only
+  refused for its timing if one would.
 
 **Proved, of a tune that has been read:**
 - Dots and time signatures give exact lengths. A note or rest in a tuplet of N:M lasts exactly M/N
@@ -182,43 +183,45 @@ with the rows of the note list, or with the transposed tune. They cover every ca
 - Each chain of tied notes becomes one sound, whose length is the sum of theirs, and each other note
   is a sound by itself. The whole tune's list has one row for each sound and no others, in order of
   their starts.
-- A sound has the voice, bar and pitch of its first note. It starts after the earlier bars, and its
-  voice's earlier notes and rests in that bar. No voice has two sounds at once.
-- A time is turned into the nearest millisecond.
-- A voice's bar is picked for flagging if its length is wrong, and only then. If two voices have
-  different lengths in a bar, and neither is left out, at least one of them is picked.
-- A silent bar's `r1` lasts what its bar should, and is never picked for flagging. A bar that isn't
-  picked moves the later notes on by just the time signature's length, or the pickup's.
-- Transposing moves every MIDI number by the same semitones, takes the key's tonic along, and leaves
-  lengths, rests, ties, beams, tuplets, bars and voices as they were. A move is refused if it leaves
-  MIDI's range or can't lead to the key that was asked for, and only then.
+- A sound has the voice, bar and pitch of its first note. It starts just when the earlier bars, and
+  its voice's earlier notes and rests in that bar, have ended. No voice has two sounds at once.
+- A time is rounded to the nearest millisecond.
+- A bar is flagged if a voice has the wrong length there, or if the two voices differ in length, and
+  only then. A voice that's left out of a bar isn't flagged, as long as the other is there.
+- A silent bar's `r1` lasts what its bar should, and is never flagged. A bar with no flag moves the
+  later notes on by just the time signature's length, or the pickup's.
+- Transposing moves every note, and the key, by the same number of semitones. It leaves lengths,
+  rests, ties, beams, tuplets, bars and voices as they were. It's refused if a note would leave
+  MIDI's range, or if the move can't lead to the key that was asked for, and only then.
 
-**Proved, of a passage:**
-- Its list has just the whole tune's sounds that start in its bars, in the same order. Only their
-  starts change, by the time before its first bar, and none is negative.
-- Made into a tune of its own, it has just its bars, and loses only a tie that leaves it, and the
-  pickup unless it begins at bar 1. No tie is left open, and every bar but its last lasts as long as
-  it did.
-- Each of its notes has the MIDI number that it has in the whole tune, moved by just the semitones
-  that were asked for.
-- A list is refused just when the passage goes past the end. A move is also refused if the passage
-  itself leaves MIDI's range or the key doesn't fit, and for nothing else.
+**Proved, of `--bars`, once the whole tune has been read:**
+- `notes` lists just the sounds that start in those bars, in the same order. So it leaves out a note
+  that's tied in from an earlier bar. Only the starts change: they count from the beginning of bar
+  A, and none is negative.
+- `transpose` keeps just those bars. It drops only a tie that crosses either end, and the pickup
+  unless A is 1. No tie is left open, and each bar starts as long after bar A as it did.
+- Each note that `transpose` keeps has the pitch that it has in the whole tune, moved by just the
+  semitones that were asked for.
+- Both refuse a range that goes past the end. `transpose` also refuses a move as it does for a whole
+  tune, but only those bars have to stay in MIDI's range. Neither refuses anything else.
 
 **Checked on every run:** a character of a staff that wasn't read as part of a mark is refused,
-unless it's a space or a dash. `transpose` reads its drawing back, and stops with no output unless
-it's the transposed tune, with the same tuplets.
+unless it's a space or a dash. `transpose` reads its drawing back, as `notes` would, and stops with
+no output unless it's the transposed tune, with the same tuplets.
 
 **Only tested:**
-- Reading the settings, finding the staves, and finding each mark's row, length, direction,
-  accidental, tie and beams, and each bracket's ends, side and ratio. So it's only tested that no
-  mark is ignored, that a valid text is accepted, and that a refusal names the right place.
+- Reading the settings, and how many sharps or flats a key's name stands for, in `key:` or `--to`.
+- Finding the staves and their bar lines, each mark's row, length, direction, accidental, tie and
+  beams, and each bracket's ends, side and ratio. So it's only tested that no mark is ignored, that
+  a valid text is accepted, and that a refusal names the right place.
 - That every bar of every staff reaches the tune, with its brackets and under the tune's clef and
   key, and that an empty bar is kept.
-- The text in a row of the list: the order of its columns, note names, fractions and seconds.
+- Writing a sound as a row of the list: which value goes in each column, including its end time, and
+  how note names, fractions and seconds are written.
 - How transposed notes and keys are spelled, where brackets are drawn, and that every tune can be
   drawn.
-- The command line, including the text after `--bars`, messages and their bar numbers, exit codes,
-  and writing the output.
+- The command line, including the text after `--bars`. Printing the output and each flag, the words
+  and bar numbers of messages, and exit codes.
 
 The tests have two models that share no code with the program. A typist (src/typist.tests) types
 random tunes in every clef and key, and says exactly what should be printed for them and their
