@@ -764,6 +764,85 @@ test "a drawn passage cuts the ties at its ends, and keeps their pitches" with s
   })
 }
 
+const little_duet = """
+  title: Little duet
+  key: G major
+  time: 3/4
+  tempo: 90
+  voices: 2
+
+             |===|===|===|
+     |       |   |   |   |      |       |
+  |--|-------|---|---|---|---|--|-------|----||
+  |  |       |   |   |   |   |  |       |    ||
+  |--@-------|---|---|---@~~~|~~O-------|----||
+  |         #@   |   @       |          @    ||
+  |--------------@-----------|---------------||
+  |                          |               ||
+  |--O---------------@-------|---------------||
+  |  |               |       |  O.           ||
+  |--|---------------|-------|--|------------||
+     |               |          |
+  """
+
+test "notes says that a sound that's tied into the passage is left out" with scenarios {
+  stdout = list_of(["2 2 0 3/4 F#4 66 0.000 2.000", "1 2 1/2 1/4 C5 72 1.333 2.000"])
+  stderr = "<stdin>:9:28: bar 2, voice 1 has a tie into the passage: its sound is left out\n"
+  with_tool(() => {
+    expect run_command("notes --bars 2", input: little_duet) == CommandResult { stdout, stderr }
+  })
+}
+
+const tied_sharp = """
+  time: 2/4
+
+  |------------|------------||
+  |            |            ||
+  |--|-----|---|--|-----|---||
+  |  |     |   |  |     |   ||
+  |--|-----|---|--|-----|---||
+  |  |    #@~~~|~~@     |   ||
+  |--@---------|--------@---||
+  |            |            ||
+  |------------|------------||
+  """
+
+test "transpose says that a sound that's tied out of the passage is cut" with scenarios {
+  drawn = """
+    clef: treble
+    key: C major
+    time: 2/4
+    tempo: 120
+
+    |---------------||
+    |               ||
+    |---------|-----||
+    |  |      |     ||
+    |--|------|-----||
+    |  |     #@     ||
+    |--@------------||
+    |               ||
+    |---------------||
+    """
+
+  stderr = "<stdin>:3:1: bar 1 has a tie out of the passage: its sound is cut\n"
+  with_tool(() => {
+    expect run_command("transpose --bars 1", input: tied_sharp)
+      == CommandResult { stdout: "{drawn}\n", stderr }
+  })
+}
+
+test "a refused run says nothing of ties" with scenarios {
+  with_tool(() => {
+    expect run_command("{each("notes", "transpose")} --bars 2-3", input: tied_sharp)
+      == CommandResult { exit_code: 2, stderr: "staves: the tune has 2 bars\n" }
+    expect run_command("transpose --bars 2 --by 60", input: tied_sharp) == CommandResult {
+      exit_code: 2,
+      stderr: "<stdin>:3:14: bar 2 would have A#9, which is outside MIDI's range\n",
+    }
+  })
+}
+
 test "a short last bar is drawn as it stands, with or without the pickup" with scenarios {
   input = "time: 3/4\npickup: 1/4\n" + on_staff(["r4 ! r1 ! r2"])
   with_tool(() => {
