@@ -536,7 +536,7 @@ test "transpose moves what the typist meant, and flags the same bars" (
   })
 }
 
-test "a passage is listed and drawn as the typist meant, and all the tune's bars are flagged" (
+test "a passage is listed and drawn as the typist meant, with its ties told and all bars flagged" (
   seed: u32,
   one: BarCount,
   two: BarCount,
@@ -547,14 +547,15 @@ test "a passage is listed and drawn as the typist meant, and all the tune's bars
   [first, last, bars] = [one, two, three].sorted() else panic("there are three")
   typed = type_tune(seed, bars, is_crowded)
   stdout = list_heard(typed.heard_in(first, last), typed.tempo)
-  stderr = typed.complaints
-  exit_code = if stderr.is_empty() { 0 } else { 1 }
+  stderr = typed.tie_notices(first, last, is_drawn: false) + typed.complaints
+  exit_code = if typed.complaints.is_empty() { 0 } else { 1 }
   with_tool(() => {
     expect run_command("notes --bars {first}-{last}", input: typed.text)
       == CommandResult { exit_code, stdout, stderr }
 
     moved = run_command("transpose --bars {first}-{last} --by {semitones}", input: typed.text)
-    expect moved.exit_code == exit_code and moved.stderr == stderr
+    expect moved.exit_code == exit_code
+    expect moved.stderr == typed.tie_notices(first, last, is_drawn: true) + typed.complaints
     expect moved.stdout.contains("pickup:") == (first == 1 and typed.text.contains("pickup:"))
     listed = run_command("notes", input: moved.stdout)
     expect_moved(listed.stdout, typed.heard_alone(first, last), typed.tempo, semitones)
@@ -658,6 +659,18 @@ const long_tie = """
   |-----------|------|------------||
   """
 
+// What's said of the ties at the ends of a passage of `long_tie`.
+fn long_tie_notices(bars: Str, fate: Str) -> Text {
+  ties: List<Str> = match bars {
+    "1" => ["3:1: bar 1 has a tie out of"]
+    "2" => ["3:13: bar 2 has a tie into", "3:13: bar 2 has a tie out of"]
+    "2-3" => ["3:13: bar 2 has a tie into"]
+    else => ["3:20: bar 3 has a tie into"]
+  }
+
+  ties.map(tie => "<stdin>:{tie} the passage: its sound is {fate}\n").join("")
+}
+
 test "a tied sound is listed whole, and only in the passage where it starts" with scenarios {
   (bars, stdout) = each(
     ("1", list_of(["1 1 0 1/4 D5 74 0.000 0.500", "1 1 1/4 1 C#5 73 0.500 2.500"])),
@@ -665,8 +678,9 @@ test "a tied sound is listed whole, and only in the passage where it starts" wit
     ("2-3", list_of(["1 3 3/4 1/4 C5 72 1.500 2.000"])),
   )
 
+  stderr = long_tie_notices(bars, if bars == "1" { "listed whole" } else { "left out" })
   with_tool(() => {
-    expect run_command("notes --bars {bars}", input: long_tie) == CommandResult { stdout }
+    expect run_command("notes --bars {bars}", input: long_tie) == CommandResult { stdout, stderr }
   })
 }
 
@@ -759,7 +773,7 @@ test "a drawn passage cuts the ties at its ends, and keeps their pitches" with s
 
   with_tool(() => {
     drawn = run_command("transpose --bars {bars}", input: long_tie)
-    expect drawn.exit_code == 0 and drawn.stderr == ""
+    expect drawn.exit_code == 0 and drawn.stderr == long_tie_notices(bars, "cut")
     expect run_command("notes", input: drawn.stdout) == CommandResult { stdout }
   })
 }
@@ -829,6 +843,39 @@ test "transpose says that a sound that's tied out of the passage is cut" with sc
   with_tool(() => {
     expect run_command("transpose --bars 1", input: tied_sharp)
       == CommandResult { stdout: "{drawn}\n", stderr }
+  })
+}
+
+// Voice 1 holds one sound throughout, and voice 2 begins a new one in bar 3. Bar 4 is too short.
+const tied_duet = """
+  time: 2/4
+  voices: 2
+
+     |      |      |         |
+  |--|---|--|---|--|------|--|---||
+  |  O~~~|~~O~~~|~~O~~~~~~|~~O   ||
+  |------|------|---------|------||
+  |      |      |         |      ||
+  |------|------|---------|------||
+  |  O~~~|~~O~~~|~~@   @~~|~~@   ||
+  |--|---|--|---|--|---|--|--|---||
+  |  |   |  |   |  |   |  |  |   ||
+  |------|------|---------|------||
+  """
+
+test "a passage's start is told of first, then its end, and then the flags" with scenarios {
+  stderr = """
+    <stdin>:5:8: bar 2, voice 1 has a tie into the passage: its sound is left out
+    <stdin>:5:8: bar 2, voice 2 has a tie into the passage: its sound is left out
+    <stdin>:5:15: bar 3, voice 1 has a tie out of the passage: its sound is left out
+    <stdin>:5:15: bar 3, voice 2 has a tie out of the passage: its sound is listed whole
+    <stdin>:5:25: bar 4, voice 2 lasts 1/4, but should last 1/2
+    """
+
+  stdout = list_of(["2 3 3/4 1/2 A4 69 1.500 2.500"])
+  with_tool(() => {
+    expect run_command("notes --bars 2-3", input: tied_duet)
+      == CommandResult { exit_code: 1, stdout, stderr: "{stderr}\n" }
   })
 }
 

@@ -17,6 +17,8 @@ pub data Typed {
   draft: Text,
   mistimed: Text?,
   bar_starts: List<Int>,
+  bar_places: List<Text>,
+  voices: Int,
   parts: List<Part>,
 }
 
@@ -40,7 +42,8 @@ data Held { page: Int, row: Int, column: Int, sound: Int }
 // A shape is 0 for a whole note, 1 for a half, and so on up to 6 for a 64th.
 data Stem { row: Int, column: Int, shape: Int }
 
-data Complaint { page: Int, column: Int, message: Text }
+// Where a bar begins, and what's wrong with it.
+data TypedBar { page: Int, column: Int, complaints: List<Text> }
 
 data Ratio { count: Int, time: Int }
 
@@ -403,8 +406,8 @@ fn Typist.type_bar_line(edit self) -> Int {
 }
 
 // `full` and `pickup` are lengths.
-fn Typist.type_bars(edit self, count: BarCount, full: Int, pickup: Int?) -> List<Complaint> {
-  var complaints = List<Complaint>(), corner = 0, starts_staff = true
+fn Typist.type_bars(edit self, count: BarCount, full: Int, pickup: Int?) -> List<TypedBar> {
+  var bars = List<TypedBar>(), corner = 0, starts_staff = true
   for bar in 1..=count {
     if starts_staff {
       @pages.push(Page { has_ledger_lines: @one_in(2) })
@@ -419,15 +422,13 @@ fn Typist.type_bars(edit self, count: BarCount, full: Int, pickup: Int?) -> List
     }
 
     start = @bar_start
-    for message in @type_bar(allowed) {
-      complaints.push(Complaint { page: @pages.size - 1, column: corner, message })
-    }
-
+    complaints = @type_bar(allowed)
+    bars.push(TypedBar { page: @pages.size - 1, column: corner, complaints })
     starts_staff = bar == count or @one_in(3)
     if not starts_staff or @bar_start == start or @one_in(2) { corner = @type_bar_line() }
   }
 
-  complaints
+  bars
 }
 
 // A tune that `is_crowded` has two voices of the same length, which keep to the same few rows.
@@ -450,11 +451,17 @@ pub fn type_tune(seed: u32, bars: BarCount, is_crowded: Bool = false) -> Typed {
   (home_row, has_tuplets) = (rng.between(-3, 9), rng.below(2) == 0)
   var typist = Typist { home_row, rng, clef, sharps, voices, is_crowded, has_tuplets }
   pickup: Int? = if has_pickup { whole / unit } else { none }
-  complaints = typist.type_bars(bars, beats * whole / unit, pickup)
+  typed_bars = typist.type_bars(bars, beats * whole / unit, pickup)
   (draft, top_lines) = join_pages(settings, typist.pages)
   for head in copy typist.mended {
     sign = typist.spell(head.alteration)
     typist.pages[head.page].write(head.row, head.column - sign.size, sign)
+  }
+
+  bar_places = typed_bars.map(bar => "<stdin>:{top_lines[bar.page]}:{bar.column + 1}")
+  var complaints = ""
+  for index, bar in typed_bars {
+    for message in bar.complaints { complaints.add("{bar_places[index]}: {message}\n") }
   }
 
   Typed {
@@ -465,10 +472,10 @@ pub fn type_tune(seed: u32, bars: BarCount, is_crowded: Bool = false) -> Typed {
     heard: typist.heard.sorted_by(sound => (sound.start, sound.voice)),
     tempo,
     bar_starts: typist.bar_starts,
+    bar_places,
+    voices,
     parts: typist.parts,
-    complaints: complaints
-      .map(wrong => "<stdin>:{top_lines[wrong.page]}:{wrong.column + 1}: {wrong.message}\n")
-      .join(""),
+    complaints,
   }
 }
 
@@ -489,4 +496,23 @@ pub fn Typed.heard_alone(self, first: Int, last: Int) -> List<Heard> {
   }
 
   sounds.values().sorted_by(sound => (sound.start, sound.voice))
+}
+
+// What should be said of the sounds that are heard on both sides of an end of these bars.
+pub fn Typed.tie_notices(self, first: Int, last: Int, is_drawn: Bool) -> Text {
+  var notices = ""
+  for (way, inside, outside) in [("into", first, first - 1), ("out of", last, last + 1)] {
+    for voice in 1..=@voices {
+      for parts in @parts.filter(part => part.heard.voice == voice).chunks_by(part => part.sound) {
+        bars = parts.map(part => part.heard.bar)
+        if not (bars.has(inside) and bars.has(outside)) { continue }
+        whose = if @voices == 2 { ", voice {voice}" } else { "" }
+        fate = if is_drawn { "cut" } else if bars[0] < first { "left out" } else { "listed whole" }
+        notices.add("{@bar_places[inside - 1]}: bar {inside}{whose} ")
+        notices.add("has a tie {way} the passage: its sound is {fate}\n")
+      }
+    }
+  }
+
+  notices
 }
