@@ -1,10 +1,7 @@
 # Notes
 
 ## Open questions
-- **Should `notes --bars` cut a tie that crosses an end of the passage?** The ticket doesn't say, so
-  rule 3 stands: a sound is listed whole if it starts in the passage, and not at all if it starts
-  earlier. A drawing can't hold half a tie, so `transpose --bars` does cut it. At such a tie, the
-  drawing's own list differs from that of `notes --bars`.
+None.
 
 ## Rules that must always hold
 1. A note sounds at the pitch that its row, the clef and the key give it.
@@ -23,6 +20,7 @@
     seconds are ever rounded, so later notes never drift, however long the tune is.
 12. A note in a passage has the pitch that it has in the whole tune, moved only by the semitones
     that I asked for.
+13. Whenever a tie crosses an end of the passage, I'm told, and never otherwise.
 
 ## Other rules
 - Chords, repeats, and changes of clef, key or time are refused.
@@ -93,4 +91,6 @@
   either way, so with no pickup it's flagged when the drawing is read.
 - A drawn passage has every note of its bars, at its written length. One that was tied from before
   the passage gets any accidental that it needs, and a tie out of the passage is left off.
+- The lines about a passage's ties are written after the output, as flags are, so a run whose output
+  is lost has neither.
 - Only the first thing that can't be read is reported.

@@ -75,8 +75,15 @@ The whole tune is still read, so its refusals and wrong bars are reported wherev
 that goes past the end is refused. The drawing keeps `pickup:` only if A is 1.
 
 If a tie crosses an end of the passage, `notes` lists its sound whole if it starts in the passage,
-and otherwise not at all. `transpose` draws just the notes that are inside, at the same pitch, and
-leaves off the tie that crosses.
+and otherwise leaves it out, even if it crosses both ends. `transpose` draws just the notes that are
+inside, at the same pitch, and so cuts the sound. Both say so on standard error, which doesn't change
+the exit code. There's a line for each voice at the start, then for each at the end, before any
+flags:
+
+```
+$ out/staves notes examples/duet.txt --bars 2 > list
+examples/duet.txt:9:28: bar 2, voice 1 has a tie into the passage: its sound is left out
+```
 
 ## The notation
 
@@ -202,6 +209,8 @@ before a row of the list is written out, or a staff is drawn. They don't rule ou
   unless A is 1. No tie is left open, and each bar starts as long after bar A as it did.
 - Each note that `transpose` keeps has the pitch that it has in the whole tune, moved by just the
   semitones that were asked for.
+- Each tie that crosses an end of the passage is found once, and no other: the start's first, and
+  each end's in order of voice. If none is found, the last bar loses no tie.
 - Both refuse a range that goes past the end. `transpose` also refuses a move as it does for a whole
   tune, but only those bars have to stay in MIDI's range. Neither refuses anything else.
 
@@ -220,8 +229,9 @@ no output unless it's the transposed tune, with the same tuplets.
   how note names, fractions and seconds are written.
 - How transposed notes and keys are spelled, where brackets are drawn, and that every tune can be
   drawn.
-- The command line, including the text after `--bars`. Printing the output and each flag, the words
-  and bar numbers of messages, and exit codes.
+- The command line, including the text after `--bars`. Printing the output, each flag and each line
+  about a tie, the words and bar numbers of messages, and exit codes. That includes whether a tied
+  sound is said to be left out, listed whole or cut.
 
 The tests have two models that share no code with the program. A typist (src/typist.tests) types
 random tunes in every clef and key, and says exactly what should be printed for them and their

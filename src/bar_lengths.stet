@@ -91,9 +91,7 @@ pub fn wrong_bars(tune: Tune) -> List<WrongBar> {
 }
 
 pub fn WrongBar.problem(self, tune: Tune) -> Problem {
-  bar = tune.bars[@bar]
-  whose = if bar.voices.size > 1 { ", voice {@voice + 1}" } else { "" }
-  length = fraction(tune.voice_ticks(@bar, bar.voices[@voice]))
+  length = fraction(tune.voice_ticks(@bar, tune.bars[@bar].voices[@voice]))
   allowed = allowed_ticks(tune, @bar).map(ticks => fraction(ticks)).join(" or ")
-  bar.place.problem("bar {@bar + 1}{whose} lasts {length}, but should last {allowed}")
+  tune.problem_in(@bar, @voice, "lasts {length}, but should last {allowed}")
 }

@@ -3,6 +3,7 @@ import cli
 import io
 import system
 import ./bar_lengths { wrong_bars }
+import ./crossings { tie_notices }
 import ./drawing { draw }
 import ./passage { Passage, PastTheEnd }
 import ./pitch { Key }
@@ -44,9 +45,19 @@ fn read_input(file: cli.FileOrDash?) -> Text {
   io.reader_or_stdin(file?.path()).read_all().utf8_lossy()
 }
 
-fn Move.applied_to(self, tune: Tune) -> Tune {
-  passage = @bars else return transpose(tune, @semitones, @key)
-  transpose_passage(tune, passage, @semitones, @key)
+// A command's output, and what has to be said of it on standard error.
+data Answer { output: Text, notices: List<Problem> = [] }
+
+fn Listing.answer(self, tune: Tune) -> Answer {
+  output = note_list(tune, @bars)
+  passage = @bars else return Answer { output }
+  Answer { output, notices: tie_notices(tune, passage, :list) }
+}
+
+fn Move.answer(self, tune: Tune) -> Answer {
+  passage = @bars else return Answer { output: draw(transpose(tune, @semitones, @key)) }
+  output = draw(transpose_passage(tune, passage, @semitones, @key))
+  Answer { output, notices: tie_notices(tune, passage, :drawing) }
 }
 
 fn report(exit_code: u8, message: Str) -> u8 {
@@ -56,7 +67,7 @@ fn report(exit_code: u8, message: Str) -> u8 {
 // Bars of the wrong length don't stop the output, since a test tune may have them on purpose.
 fn run(
   file: cli.FileOrDash?,
-  output_for: fn(Tune) -> Text fails Problem | Mismatch | PastTheEnd,
+  answer_for: fn(Tune) -> Answer fails Problem | Mismatch | PastTheEnd,
 ) -> u8 {
   name: Str = file?.file()?.text() else "<stdin>"
   text = read_input(file) catch e { return report(refused, "staves: {e}") }
@@ -64,7 +75,7 @@ fn run(
     return report(refused, "{name}:{problem.describe()}")
   }
 
-  output = output_for(tune) catch e {
+  answer = answer_for(tune) catch e {
     return match e {
       Problem(problem) => report(refused, "{name}:{problem.describe()}")
       Mismatch(mismatch) => report(refused, "staves: {mismatch.message}")
@@ -72,11 +83,12 @@ fn run(
     }
   }
 
-  io.with_stdout(add => add(output)) catch e {
+  io.with_stdout(add => add(answer.output)) catch e {
     return report(output_lost, "staves: the output is incomplete: {e}")
   }
 
   var exit_code: u8 = 0
+  for notice in answer.notices { _ = report(exit_code, "{name}:{notice.describe()}") }
   for wrong in wrong_bars(tune) {
     exit_code = report(has_wrong_bars, "{name}:{wrong.problem(tune).describe()}")
   }
@@ -87,8 +99,8 @@ fn run(
 fn main() -> u8 {
   command = cli.read<Command>("staves") catch e { return cli.report(e) }
   match command {
-    :notes(file, listing) => run(file, tune => note_list(tune, listing.bars))
-    :check(file) => run(file, _ => "")
-    :transpose(file, move) => run(file, tune => draw(move.applied_to(tune)))
+    :notes(file, listing) => run(file, tune => listing.answer(tune))
+    :check(file) => run(file, _ => Answer { output: "" })
+    :transpose(file, move) => run(file, tune => move.answer(tune))
   }
 }

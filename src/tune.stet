@@ -1,6 +1,6 @@
 // A tune as music, with nothing left of how it was laid out.
 import ./pitch { Pitch }
-import ./problem { Place }
+import ./problem { Place, Problem }
 import ./rhythm { RealTicks, Tuplet, Value }
 import ./settings { Settings }
 
@@ -131,4 +131,10 @@ pub fn Tune.bar_ticks(self, bar: Int) -> Int {
 
 pub fn Tune.is_same_music(self, other: Tune) -> Bool {
   @settings == other.settings and @bars.map(bar => bar.voices) == other.bars.map(bar => bar.voices)
+}
+
+// Says something of one voice in one bar, which are both indexes.
+pub fn Tune.problem_in(self, bar: Int, voice: Int, message: Str) -> Problem {
+  whose = if @settings.voices > 1 { ", voice {voice + 1}" } else { "" }
+  @bars[bar].place.problem("bar {bar + 1}{whose} {message}")
 }
