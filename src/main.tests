@@ -983,6 +983,28 @@ test "input that can't be read ends with 2 and no output" with scenarios {
   })
 }
 
+const lone_cr = "this CR has no LF after it, so it doesn't end the line: use LF or CR LF"
+
+const whole_f = """
+  |---------|
+  |         |
+  |---------|
+  |         |
+  |---------|
+  |         |
+  |---------|
+  |  O      |
+  |---------|
+  """
+
+test "a lone CR in a title or a comment can't hide the key" with scenarios {
+  with_tool(() => {
+    expect_always_refused("title: A\rkey: D\n\n{whole_f}\n", "1:9: {lone_cr}")
+    input = "time: 4/4\n% In G\rkey: G\n\n{whole_f}\n".replace("\n", "\r\n")
+    expect_always_refused(input, "2:7: {lone_cr}")
+  })
+}
+
 const bad_title = "<stdin>:1:1: title has to be some text, in UTF-8\n"
 
 test "a title that isn't UTF-8 is refused, though a comment needn't be" with scenarios {
