@@ -183,7 +183,7 @@ fn slip(edit lines: [Text], kept: Int, edit rng: random.Rng) {
   lines[index] = match rng.below(16) {
     0 => line[..column] + line[column + 1..]
     1 => "{line[..column]}{symbol}{line[column..]}"
-    2 => rng.choice(["", "%\n{line}", "\n{line}", "{line}\n{line}"]) else ""
+    2 => rng.choice(["", "%\n{line}", "%\r{line}", "\n{line}", "{line}\n{line}"]) else ""
     else => "{line[..column]}{symbol}{line[column + 1..]}"
   }
 }

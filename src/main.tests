@@ -1022,7 +1022,10 @@ test "a title is redrawn byte for byte, or else refused" (text: Text, raw: List<
   line = concat(["title: <", text, each([], raw), ">"]).filter(byte => byte != '\n')
   with_tool(() => {
     moved = run_command("transpose --by 2", input: concat([line, "\n", waltz]))
-    if line.utf8() is some(title) and not title.contains("\u{fffd}") {
+    if line.find('\r') is some(at) {
+      stderr = "<stdin>:1:{line[..at].utf8_lossy().char_count() + 1}: {lone_cr}\n"
+      expect moved == CommandResult { exit_code: 2, stderr }
+    } else if line.utf8() is some(title) and not title.contains("\u{fffd}") {
       expect moved.exit_code == 0 and moved.stdout.starts_with("{title}\n")
     } else {
       expect moved == CommandResult { exit_code: 2, stderr: bad_title }

@@ -356,6 +356,10 @@ fn check_timing(
 // Returns the events of each voice of each bar.
 pub fn read_plainly(text: Str) -> List<List<List<PlainEvent>>> {
   lines = text.lines()
+  for line in lines {
+    need(line.split('\r').list()[1..].all(hidden => hidden.is_blank()))
+  }
+
   first_row = lines.find_where(
     line => is_row(line)
       and not "title clef key time pickup tempo voices".words()
