@@ -21,6 +21,7 @@ None.
 12. A note in a passage has the pitch that it has in the whole tune, moved only by the semitones
     that I asked for.
 13. Whenever a tie crosses an end of the passage, I'm told, and never otherwise.
+14. No setting or note is hidden behind a lone CR.
 
 ## Other rules
 - Chords, repeats, and changes of clef, key or time are refused.
@@ -28,11 +29,12 @@ None.
 - An accidental reaches both voices. A tie carries it over the bar line for that note alone.
 - Ledger lines are optional, and the widest gap divides two staves.
 - A blank staff, or an empty stretch at either end of one, isn't a bar.
-- A line ends with LF or CR LF, and never with a lone CR.
+- A lone CR that hides something is reported before any other fault. White space after one is
+  whatever a blank line may hold, which includes Unicode's spaces. A byte order mark has no column.
 - The end of a staff ends its last bar, with or without a bar line. A tie may go on to the next
   staff.
 - A title is refused if it isn't UTF-8, or has the U+FFFD that stands for a lost character. A
-  comment may hold any bytes.
+  comment may hold any bytes, apart from a lone CR that hides something.
 - A comment among a staff's rows is refused.
 - A comment may be indented. Between two staves, comments only choose between gaps that have the
   same number of blank lines, and a comment alone is enough of a gap.

@@ -91,6 +91,9 @@ Settings come first, and each may be left out. A line that begins with `%` is a 
 above, between or below the staves, but it's refused among a staff's rows, which include the notes
 above and below its lines.
 
+A line ends with LF or CR LF, and never with a lone CR. One that has anything but white space after
+it on its line is refused, even in a title or a comment.
+
 | Setting | Values | Default |
 |-|-|-|
 | `title:` | any text, in UTF-8 | |
@@ -219,7 +222,8 @@ unless it's a space or a dash. `transpose` reads its drawing back, as `notes` wo
 no output unless it's the transposed tune, with the same tuplets.
 
 **Only tested:**
-- Reading the settings, and how many sharps or flats a key's name stands for, in `key:` or `--to`.
+- Refusing a lone CR, reading the settings, and how many sharps or flats a key's name stands for, in
+  `key:` or `--to`.
 - Finding the staves and their bar lines, each mark's row, length, direction, accidental, tie and
   beams, and each bracket's ends, side and ratio. So it's only tested that no mark is ignored, that
   a valid text is accepted, and that a refusal names the right place.

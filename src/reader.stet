@@ -401,6 +401,17 @@ fn read_bar(staff: Staff, written: WrittenBar, settings: Settings, edit ties: [T
   Bar { place: written.place, voices }
 }
 
+// An editor may show a lone CR as the end of a line, and what follows it as a line of its own.
+fn check_line_ends(lines: [Str]) {
+  for index, line in lines {
+    if line.cut('\r') is (before, some(after)) and not after.is_blank() {
+      fail Place { line: index + 1, column: before.char_count() + 1 }.problem(
+        "this CR has no LF after it, so it doesn't end the line: use LF or CR LF"
+      )
+    }
+  }
+}
+
 pub fn read_tune(text: Str) -> Tune {
   // Joining tied notes can't hide a pitch, or run off the end of the tune.
   claim if succeeds { are_well_formed(result.bars, result.settings.voices) }
@@ -409,6 +420,7 @@ pub fn read_tune(text: Str) -> Tune {
   }
 
   lines = text.lines()
+  check_line_ends(lines)
   (settings, first_row) = read_settings(lines)
   var bars = List<Bar>(), ties: List<Tie?> = List.filled(settings.voices, none)
   for staff in find_staves(lines, first_row) {
