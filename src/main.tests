@@ -269,6 +269,82 @@ test "a triplet's notes last two thirds of their written length" with scenarios 
   })
 }
 
+const triplet_pickup = """
+  time: 2/4
+  pickup: 1/12
+  tempo: 60
+
+    [3]                  [-3-]
+  |-------|--------|-----------||
+  |       |        |           ||
+  |-------|--|-----|--|--------||
+  |  |\\   |  |     |  |    |   ||
+  |--|----|--|-----|--|----|---||
+  |  |    |  O     |  @    |   ||
+  |--@----|--------|-------@---||
+  |       |        |           ||
+  |-------|--------|-----------||
+  """
+
+test "a pickup may be one triplet eighth, and the last bar short by as much" with scenarios {
+  stdout = list_of([
+    "1 1 0 1/12 G4 67 0.000 0.333",
+    "1 2 1/12 1/2 A4 69 0.333 2.333",
+    "1 3 7/12 1/4 A4 69 2.333 3.333",
+    "1 3 5/6 1/6 G4 67 3.333 4.000",
+  ])
+
+  with_tool(() => {
+    expect run_command("notes", input: triplet_pickup) == CommandResult { stdout }
+  })
+}
+
+test "transpose writes a tuplet's pickup again" with scenarios {
+  input = """
+    time: 2/4
+    pickup: 1/6
+
+      [-3-]
+    |---------|--------||
+    |         |        ||
+    |---------|--|-----||
+    |   |     |  |     ||
+    |---|-----|--|-----||
+    |   |     |  O     ||
+    |---@-----|--------||
+    |         |        ||
+    |---------|--------||
+    """
+
+  drawn = """
+    clef: treble
+    key: D major
+    time: 2/4
+    pickup: 1/6
+    tempo: 120
+
+      [-3-]
+    |--------|---------||
+    |        |         ||
+    |--|-----|---------||
+    |  |     |         ||
+    |--|-----|--O------||
+    |  @     |  |      ||
+    |--------|--|------||
+    |        |  |      ||
+    |--------|---------||
+    """
+
+  with_tool(() => {
+    expect run_command("transpose --by 2", input: input) == CommandResult { stdout: "{drawn}\n" }
+  })
+}
+
+test "a pickup that no tuplet can give is refused for its lower number" with scenarios {
+  message = "2:1: pickup's lower number has to divide 645120, as in 1/8 or 1/12"
+  with_tool(() => expect_always_refused(triplet_pickup.replace("1/12", "1/11"), message))
+}
+
 const tied_tuplets = """
   time: 2/4
 
