@@ -1,5 +1,7 @@
 import ./pictures { on_staff }
 import ./reader { read_tune }
+import ./rhythm { Ratio, Value }
+import ./theory { fraction_of, whole }
 
 fn flagged(settings: Str, rows: [Str]) -> List<Text> {
   tune = read_tune("{settings}\n{on_staff(rows)}")
@@ -67,4 +69,21 @@ test "after a pickup, a voice can't end short while the other fills the last bar
     == ["3:6: bar 2, voice 1 lasts 3/4, but should last 1"]
   expect flagged(settings, ["r4 ! r2.", "", "", "", "", each("r4   r2.", "r4")]).is_empty()
   expect flagged(settings, ["r4 ! r1", "", "", "", "", each("r4   r1", "r4")]).is_empty()
+}
+
+data Rest { value: Value, ratio: Ratio? }
+
+test "whatever a short first bar adds up to can be its pickup" (first: Rest, others: List<Rest>) {
+  var brackets = "", rests = "", length = 0
+  for Rest { value, ratio } in [first] + others {
+    brackets.add((ratio.map(its => "[{its.count}:{its.time}]") else "").pad_end(7))
+    rests.add("r{value.shape.denominator}{".".repeat(value.dots)}".pad_end(7))
+    written = whole / value.shape.denominator * [4, 6, 7][value.dots] / 4
+    length += written * (ratio?.time else 1) / (ratio?.count else 1)
+  }
+
+  (above, below) = fraction_of(length).cut('/')
+  settings = "time: {length / whole + 1}/1\npickup: {above}/{below else "1"}"
+  tune = read_tune("{settings}\n{on_staff([brackets, rests], above: 1)}")
+  expect wrong_bars(tune).is_empty() and tune.bar_ticks(0) == length
 }

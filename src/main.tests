@@ -299,6 +299,40 @@ test "a pickup may be one triplet eighth, and the last bar short by as much" wit
   })
 }
 
+test "silent bars and passages go by a tuplet's pickup" with scenarios {
+  input = """
+    time: 2/4
+    pickup: 2/24
+    voices: 2
+
+                        [3]
+    |------|--|---|--|---|---|
+    |  r1  |  O   |  @   @   |
+    |------|------|----------|
+    |      |      |          |
+    |------|------|----------|
+    |      |      |          |
+    |------|------|--r1------|
+    |      |      |          |
+    |------|------|----------|
+    """
+
+  stdout = list_of([
+    "1 2 1/12 1/2 E5 76 0.167 1.167",
+    "1 3 7/12 1/4 E5 76 1.167 1.667",
+    "1 3 5/6 1/6 E5 76 1.667 2.000",
+  ])
+
+  with_tool(() => {
+    expect run_command("notes", input: input) == CommandResult { stdout }
+    drawn = run_command("transpose --bars 1-3", input: input).stdout
+    expect drawn.contains("\npickup: 2/24\n")
+    expect run_command("notes", input: drawn) == CommandResult { stdout }
+    expect run_command("notes --bars 2", input: input)
+      == CommandResult { stdout: list_of(["1 2 0 1/2 E5 76 0.000 1.000"]) }
+  })
+}
+
 test "transpose writes a tuplet's pickup again" with scenarios {
   input = """
     time: 2/4

@@ -37,3 +37,42 @@ test "settings are written as they're read" {
   text = "title: A\nclef: alto\nkey: F# minor\ntime: 6/8\npickup: 1/8\ntempo: 80\nvoices: 2\n"
   expect read_settings(text.lines()).0.text() == text
 }
+
+const odd_pickup = "1:1: pickup's lower number has to divide 645120, as in 1/8 or 1/12"
+
+test "a pickup's lower number is any that divides 645120, and a time signature's is a shape's" {
+  for small in 1..=804 {
+    for below in [small, 645120 / small, 645120 * small] {
+      text = "pickup: 2/{below}\ntime: 3/1"
+      if 645120 % below == 0 {
+        expect read_settings(text.lines()).0.text().contains("\npickup: 2/{below}\n")
+      } else {
+        expect problem_in(text) == odd_pickup
+      }
+
+      expect (problem_in("time: 3/{below}") == "no problem") == [1, 2, 4, 8, 16, 32, 64].has(below)
+    }
+  }
+
+  expect problem_in("pickup: {each("1/0", "2/22", "12/11", "1/99999999999999999999")}")
+    == odd_pickup
+}
+
+test "a pickup is a fraction above 0 and shorter than a bar, of at most a billion parts" {
+  expect problem_in("pickup: 645119/645120") == "no problem"
+  expect problem_in("pickup: 1000000000/645120\ntime: 2000/1") == "no problem"
+  for text in [
+    "0/12",
+    "12/12",
+    "13/12",
+    "1",
+    "1/",
+    "/12",
+    "1/x",
+    "1/-12",
+    "1/12/2",
+    "1000000001/645120\ntime: 2000/1",
+  ] {
+    expect problem_in("pickup: {text}").starts_with("1:1: pickup has to be a length")
+  }
+}

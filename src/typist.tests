@@ -335,10 +335,28 @@ fn Typist.proofread(edit self) {
   }
 }
 
+// If plain rests can't fill a gap, this looks for a rest in a tuplet that leaves one that they can.
+fn Typist.type_odd_rest(edit self, voice: Int, gap: Int) {
+  if gap % length_of(6, 0) == 0 { return }
+  for shape in 0..7 {
+    for count in 3..=9 {
+      for time in 2..count {
+        left = gap - length_of(shape, 0) * time / count
+        if left < 0 or left % length_of(6, 0) != 0 { continue }
+        first = @column
+        @ratios[voice] = Ratio { count, time }
+        _ = @type_rest([voice], shape, 0)
+        return @type_bracket(voice, first)
+      }
+    }
+  }
+}
+
 // Half of the time, this adds rests to a voice until it has one of the `allowed` lengths.
 fn Typist.fill_up(edit self, voice: Int, allowed: [Int]) {
   if @one_in(2) { return }
   goal = allowed[@rng.below(allowed.size)]
+  if @has_tuplets { @type_odd_rest(voice, goal - @clocks[voice]) }
   for shape in 0..7 {
     while @clocks[voice] + length_of(shape, 0) <= goal { _ = @type_rest([voice], shape, 0) }
   }
@@ -438,19 +456,23 @@ pub fn type_tune(seed: u32, bars: BarCount, is_crowded: Bool = false) -> Typed {
   voices = if is_crowded { 2 } else { rng.between(1, 2) }
   (sharps, tempo) = (rng.between(-7, 7), rng.between(1, 300))
   (beats, unit, has_pickup) = (rng.between(2, 12), 1 << rng.between(1, 6), rng.below(3) == 0)
+  (home_row, has_tuplets) = (rng.between(-3, 9), rng.below(2) == 0)
+
+  // A pickup is one beat, or some of the parts that a tuplet divides one into.
+  parts = if has_tuplets { rng.between(1, 9) } else { 1 }
+  (above, below) = (rng.between(1, parts), unit * parts)
   var settings: List<Text> = [
     "clef: {clef}",
     "key: {key_name(sharps, is_minor: rng.below(2) == 0)}",
     "time: {beats}/{unit}",
     "tempo: {tempo}",
     "voices: {voices}",
-    if has_pickup { "pickup: 1/{unit}" } else { "% There's no pickup." },
+    if has_pickup { "pickup: {above}/{below}" } else { "% There's no pickup." },
   ]
 
   rng.shuffle(edit settings)
-  (home_row, has_tuplets) = (rng.between(-3, 9), rng.below(2) == 0)
   var typist = Typist { home_row, rng, clef, sharps, voices, is_crowded, has_tuplets }
-  pickup: Int? = if has_pickup { whole / unit } else { none }
+  pickup: Int? = if has_pickup { above * whole / below } else { none }
   typed_bars = typist.type_bars(bars, beats * whole / unit, pickup)
   (draft, top_lines) = join_pages(settings, typist.pages)
   for head in copy typist.mended {
