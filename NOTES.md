@@ -1,7 +1,9 @@
 # Notes
 
 ## Open questions
-None.
+- **Should a pickup's upper number be allowed above a billion?** It keeps that limit, as was asked,
+  and that's the one exception to rule 15. It takes a first bar of over 1,550 whole notes to meet
+  it, and the refusal then only says that a pickup has to be shorter than a bar.
 
 ## Rules that must always hold
 1. A note sounds at the pitch that its row, the clef and the key give it.
@@ -22,6 +24,8 @@ None.
     that I asked for.
 13. Whenever a tie crosses an end of the passage, I'm told, and never otherwise.
 14. No setting or note is hidden behind a lone CR.
+15. Any length that the notes and rests of a short first bar add up to can be declared as its
+    pickup, and that bar then isn't flagged.
 
 ## Other rules
 - Chords, repeats, and changes of clef, key or time are refused.
@@ -65,6 +69,8 @@ None.
 - A `]`, a number or a dash that's outside any bracket is judged by itself, at its own place.
 - A bar lasts as long as its longer voice, even if that's wrong, and both voices start it together.
 - One voice may be left out of a bar. A bar with nothing between its two bar lines is flagged.
+- A pickup's lower number is judged as it's typed, so `11/22` is refused. If it's wrong, even as 0,
+  the message says that, whatever else is wrong with the pickup.
 - With a pickup, the first bar is bar 1, and the last may be full or short by the pickup. If one
   voice fills it, the other has to as well.
 - An `r1` with no dots and no bracket that's the only thing in its voice's bar is a silent bar. It

@@ -100,9 +100,13 @@ it on its line is refused, even in a title or a comment.
 | `clef:` | `treble`, `alto`, `tenor` or `bass` | `treble` |
 | `key:` | `Bb`, `D major`, `F# minor`, `F#m` … | `C` |
 | `time:` | `3/4`, `6/8` … | `4/4` |
-| `pickup:` | the length of a short first bar, such as `1/4` | |
+| `pickup:` | the length of a short first bar, such as `1/4` or `1/12` | |
 | `tempo:` | quarter notes a minute | `120` |
 | `voices:` | `1` or `2` | `1` |
+
+A pickup is any fraction above 0 that's shorter than a bar. Its upper number is at most a billion,
+and its lower number has to divide 645120, so that every tuplet fits. `transpose` writes the same two
+numbers again. The lower number of `time:` is 1, 2, 4, 8, 16, 32 or 64.
 
 A staff is five lines of `-` from the left margin, with a row for each space between them. Rows
 above and below go on in the same way, and their ledger lines are optional. Leave blank lines
@@ -188,8 +192,8 @@ before a row of the list is written out, or a staff is drawn. They don't rule ou
   refused for its timing if one would.
 
 **Proved, of a tune that has been read:**
-- Dots and time signatures give exact lengths. A note or rest in a tuplet of N:M lasts exactly M/N
-  of its written length, and everything below goes by those real lengths.
+- Dots, time signatures and pickups give exact lengths. A note or rest in a tuplet of N:M lasts
+  exactly M/N of its written length, and everything below goes by those real lengths.
 - Each chain of tied notes becomes one sound, whose length is the sum of theirs, and each other note
   is a sound by itself. The whole tune's list has one row for each sound and no others, in order of
   their starts.

@@ -66,10 +66,11 @@ pub fn wrong_bars(tune: Tune) -> List<WrongBar> {
 
   // A bar that has no flag, silent or not, makes no later note early or late.
   claim every bar in 0..tune.bars.size - 1 {
-    meter = if bar == 0 { tune.settings.pickup else tune.settings.time } else { tune.settings.time }
+    full = tune.settings.time.ticks()
+    due = if bar == 0 { tune.settings.pickup?.ticks() else full } else { full }
     tune.bars[bar].voices.size == 0
       or (any voice in 0..tune.bars[bar].voices.size { result.has(WrongBar { bar, voice }) })
-      or length_of_bar(tune, bar) == meter.ticks()
+      or length_of_bar(tune, bar) == due
   }
 
   var wrong = List<WrongBar>()

@@ -107,6 +107,28 @@ pub fn Meter.from_name(name: Str) -> Meter? {
   Meter { beats: try parse_count(above), unit: try Shape.with_denominator(below) }
 }
 
+// Any notes and rests add up to a whole number of ticks, so their sum has such a lower number.
+pub type Divisor = Int where 1 <= it <= ticks_per_whole and ticks_per_whole % it == 0
+
+pub fn parse_divisor(digits: Str) -> Divisor? { Divisor.of(try digits.parse_digits(10)) }
+
+// The length of a short first bar, as it was typed, where 2/24 isn't the same as 1/12.
+pub data Pickup { above: Count, below: Divisor }
+
+pub fn Pickup.ticks(self) -> Int {
+  // It lasts exactly that fraction of a whole note.
+  claim result > 0 and result * @below == @above * ticks_per_whole
+
+  @above * (ticks_per_whole / @below)
+}
+
+pub fn Pickup.name(self) -> Text { "{@above}/{@below}" }
+
+pub fn Pickup.from_name(name: Str) -> Pickup? {
+  (above, some(below)) = name.cut('/') else return none
+  Pickup { above: try parse_count(above), below: try parse_divisor(below) }
+}
+
 pub fn parse_count(digits: Str) -> Count? { Count.of(try digits.parse_digits(10)) }
 
 // `tempo` is in quarter notes a minute. Long silent bars can take the answer beyond an Int.

@@ -1,7 +1,7 @@
 // The lines above the first staff, such as "clef: bass".
 import ./pitch { Clef, Key }
 import ./problem { Place, Problem }
-import ./rhythm { Count, Meter, parse_count }
+import ./rhythm { Count, Meter, Pickup, parse_count, parse_divisor, ticks_per_whole }
 
 pub type Voices = Int where 1 <= it <= 2
 
@@ -10,7 +10,7 @@ pub data Settings {
   clef: Clef = :treble,
   key: Key = Key { fifths: 0, mode: :major },
   time: Meter = Meter { beats: 4, unit: :quarter },
-  pickup: Meter? = none,
+  pickup: Pickup? = none,
   tempo: Count = 120,
   voices: Voices = 1,
 }
@@ -42,13 +42,19 @@ fn Settings.with_field(self, field: Field, value: Str) -> Settings? {
     :clef => Settings { ..self, clef: try Clef.from_name(value) }
     :key => Settings { ..self, key: try Key.from_name(value) }
     :time => Settings { ..self, time: try Meter.from_name(value) }
-    :pickup => Settings { ..self, pickup: try Meter.from_name(value) }
+    :pickup => Settings { ..self, pickup: try Pickup.from_name(value) }
     :tempo => Settings { ..self, tempo: try parse_count(value) }
     :voices => Settings { ..self, voices: try Voices.of(try parse_count(value)) }
   }
 }
 
 fn Field.misfit(self, place: Place) -> Problem { place.problem("{@name} has to be {@expected}") }
+
+// Says that a fraction ends in a number, of any size, that a pickup can't have there.
+fn has_wrong_lower_number(fraction: Str) -> Bool {
+  digits = fraction.cut('/').1 else return false
+  digits.size > 0 and digits.bytes.all(byte => byte.is_digit()) and parse_divisor(digits) is none
+}
 
 // Returns the settings, and the index of the first line of music.
 pub fn read_settings(lines: [Str]) -> (Settings, Int) {
@@ -66,6 +72,10 @@ pub fn read_settings(lines: [Str]) -> (Settings, Int) {
 
     if seen.has(field) { fail place.problem("{name} is set twice") }
     seen[field] = place
+    if field == :pickup and has_wrong_lower_number(value.trim()) {
+      fail place.problem("pickup's lower number has to divide {ticks_per_whole}, as in 1/8 or 1/12")
+    }
+
     settings = settings.with_field(field, value.trim()) else fail field.misfit(place)
   }
 
