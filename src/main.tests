@@ -552,6 +552,12 @@ test "every command refuses tuplets that cross a bar line, or nest" with scenari
   })
 }
 
+test "a bracket over the very start of the top line is refused at its '['" with scenarios {
+  input = "[-3-]{whole_f[5..]}\n"
+  message = "1:1: a bracket has to be above the top line or below the bottom one"
+  with_tool(() => expect_always_refused(input, message))
+}
+
 // Voice 2's C starts at 1/4, but is typed to the left of a sharp that really starts at 1/6.
 const sharp_in_a_triplet = """
   time: 2/4
