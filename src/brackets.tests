@@ -58,12 +58,68 @@ test "a bracket can't hold anything else" {
   )
 }
 
+const misplaced = "a bracket has to be above the top line or below the bottom one"
+
 test "a bracket can't be on a row from the top line to the bottom one" {
   var rows: List<Str> = List.filled(9, "        ")
   row = each(0..9)
   rows[row] = each("[--3--] ", "[  3  ] ", "[--3--  ")
-  expect problem_in(on_staff(rows))
-    == "{row + 1}:3: a bracket has to be above the top line or below the bottom one"
+  expect problem_in(on_staff(rows)) == "{row + 1}:3: {misplaced}"
+}
+
+// Returns three staves, with or without a bar line at the margin, and `gap` blank lines after each.
+fn three_staves(has_bar_line: Bool, gap: Int) -> List<Text> {
+  List.filled_by(3 * (9 + gap), index => match index % (9 + gap) {
+    row if row > 8 => ""
+    row if row % 2 == 0 => if has_bar_line { "|----------|" } else { "------------" }
+    else => if has_bar_line { "|          |" } else { "" }
+  })
+}
+
+fn type_over(edit line: Text, column: Int, bracket: Str) {
+  padded = line.pad_end(column + bracket.size)
+  line = padded[..column] + bracket + padded[column + bracket.size..]
+}
+
+test "a bracket that's typed over any part of any staff is refused at its '['" {
+  (has_bar_line, gap) = (each(true, false), each(1, 2, 3))
+  bracket: Str = each("[-3-]", "[ 3 ]", "[5:3]", "[", "[--3--", "[3][3]")
+  for staff in 0..3 {
+    for row in 0..9 {
+      for column in 0..=6 {
+        var lines = three_staves(has_bar_line, gap)
+        index = staff * (9 + gap) + row
+        type_over(edit lines[index], column, bracket)
+        expect problem_in(lines.join("\n")) == "{index + 1}:{column + 1}: {misplaced}"
+      }
+    }
+  }
+}
+
+test "a bracket may hide all of the top line, or be one of several that hide the margin" {
+  var lines = three_staves(true, 1)
+  (index, bracket) = each((0, "[----3-----]"), (4, "[3]"), (10, "[3]"), (14, "[3]"))
+  type_over(edit lines[0], 0, "[-3-]")
+  type_over(edit lines[index], 0, bracket)
+  expect problem_in(lines.join("\n")) == "1:1: {misplaced}"
+}
+
+test "a bracket at the margin is accepted above or below any staff, even on a ledger line" {
+  (has_bar_line, staff, distance) = (each(true, false), each(0..3), each(1..5))
+  bracket: Str = if distance % 2 == 0 { each("[-3-]", "[-3-]-------") } else { "[-3-]" }
+  for (side, offset) in [("up", 9 - distance), ("down", 17 + distance)] {
+    var lines = List.filled(9, "") + three_staves(has_bar_line, 9)
+    lines[18 * staff + offset] = bracket
+    expect brackets_in(lines.join("\n"))
+      == List.filled_by(3, index => if index == staff { "{side} 0-4 3" } else { "" })
+  }
+}
+
+test "a bracket at the margin isn't blamed for a line that's missing, or that another hides" {
+  rows = three_staves(each(true, false), 1)[..8].join("\n")
+  expect problem_in("[-3-]-----\n\n{rows}\n[-3-]-----") == "11:1: {misplaced}"
+  expect problem_in("[-3-]\n\n{rows}").starts_with("3:1: a staff is five lines")
+  expect problem_in("{rows}\n[-3-]").starts_with("9:1: a staff is five lines")
 }
 
 test "a dash outside a bracket is still a ledger line" {
