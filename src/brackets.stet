@@ -1,6 +1,6 @@
 // Reads the tuplets' brackets on one staff, without looking at what they cover.
 import ./rhythm { Ratio }
-import ./staff { BracketText, Cell, Staff, top_line }
+import ./staff { BracketText, Cell, Staff, among_lines, top_line }
 import ./stems { Direction }
 
 // `cell` has the '[', `right` is the column of the ']', and `side` is up if it's above the staff.
@@ -14,10 +14,7 @@ const bad_number =
 fn read_bracket(staff: Staff, typed: BracketText) -> Bracket {
   BracketText { cell, text, is_closed } = typed
   place = staff.place(cell)
-  if 0 <= cell.position <= top_line {
-    fail place.problem("a bracket has to be above the top line or below the bottom one")
-  }
-
+  if 0 <= cell.position <= top_line { fail place.problem(among_lines) }
   if not is_closed { fail place.problem("this bracket isn't closed") }
 
   number = text[1..text.size - 1].trim_chars(filling)

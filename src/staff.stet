@@ -56,9 +56,18 @@ pub fn Staff.unread(self, symbols: fn(u8) -> Bool) -> List<Cell> {
 const five_lines =
   "a staff is five lines of dashes from the left margin, with a row between each two"
 
+pub const among_lines = "a bracket has to be above the top line or below the bottom one"
+
 fn start_of(index: Int) -> Place { Place { line: index + 1, column: 1 } }
 
 fn starts_at_margin(line: Str) -> Bool { line.starts_with("-") or line.starts_with("|") }
+
+fn is_line(row: Str) -> Bool { starts_at_margin(row) and row.has('-') }
+
+// Says that a row begins with a bracket, and has dashes beyond its last ']'.
+fn is_line_under_bracket(row: Str) -> Bool {
+  row.starts_with("[") and (row.cut_last(']').1 else row).has('-')
+}
 
 fn is_empty_row(line: Str) -> Bool { line.is_blank() or is_comment(line) }
 
@@ -69,14 +78,26 @@ fn has_line_dash(row: Str) -> Bool { row.cut('[').0.has('-') }
 fn check_five_lines(lines: [Str], top: Int) {
   for offset in 0..=top_line {
     row = lines.get(top + offset) else fail start_of(top).problem(five_lines)
-    fits = if offset % 2 == 0 {
-      starts_at_margin(row) and row.has('-')
-    } else {
-      not has_line_dash(row)
-    }
-
-    if not fits { fail start_of(top + offset).problem(five_lines) }
+    fits = if offset % 2 == 0 { is_line(row) } else { not has_line_dash(row) }
+    if fits { continue }
+    why = if is_line_under_bracket(row) { among_lines } else { five_lines }
+    fail start_of(top + offset).problem(why)
   }
+}
+
+// A bracket may begin at the margin above a staff, even on a ledger line. So it takes two of these
+// three signs to show that it's over a top line, and no valid text has either of the last two.
+fn hides_top_line(lines: [Str], index: Int) -> Bool {
+  if not lines[index].starts_with("[") { return false }
+  var end = index + 2
+  while lines.get(end) is some(row) and is_line(row) { end += 2 }
+
+  // Staves that are one row apart make a single run of lines, and another bracket may hide its
+  // last.
+  lines_below = (end - index) / 2 - 1
+  lacks_a_line = lines_below % 5 == 4 and not is_line_under_bracket(lines.get(end) else "")
+  is_above_space = lines.get(index + 1) is some(row) and row.starts_with("|") and not row.has('-')
+  [is_line_under_bracket(lines[index]), lacks_a_line, is_above_space].count(sign => sign) >= 2
 }
 
 // Leaves spaces behind, so that nothing in a bracket is taken for a ledger line or another mark.
@@ -173,6 +194,7 @@ fn dividing_row(lines: [Str], from: Int, to: Int) -> Int {
 pub fn find_staves(lines: [Str], first_row: Int) -> List<Staff> {
   var tops = List<Int>(), index = first_row
   while index < lines.size {
+    if hides_top_line(lines, index) { fail start_of(index).problem(among_lines) }
     if starts_at_margin(lines[index]) {
       check_five_lines(lines, index)
       tops.push(index)
