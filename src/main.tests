@@ -1067,6 +1067,15 @@ fn expect_refused(arguments: Str, message: Str) {
   expect run_command(arguments) == CommandResult { exit_code: 2, stderr: "{message}\n" }
 }
 
+test "a bare transpose names --bars too" with scenarios {
+  with_tool(() => {
+    expect_refused(
+      "transpose waltz",
+      "staves: give at least one of --by, --to and --bars (see --help)",
+    )
+  })
+}
+
 test "a move that can't be made is refused" with scenarios {
   with_tool(() => {
     expect_refused(
