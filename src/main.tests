@@ -1076,6 +1076,22 @@ test "a bare transpose names --bars too" with scenarios {
   })
 }
 
+test "a bare transpose names each option in its help, and any one of them is enough"
+    with scenarios {
+  values: Map<Text, Text> = Map.of_pairs([("N", "2"), ("KEY", "A"), ("A-B", "1-2")])
+  with_tool(() => {
+    refusal = run_command("transpose waltz").stderr
+    help = run_command("transpose --help").stdout
+    options = help.lines().filter(line => line.starts_with("  --"))
+    expect options.size >= 3
+    for line in options {
+      [option, value, ..] = line.words().list() else panic("an option takes a value")
+      expect run_command("transpose waltz {option} {values[value]}").exit_code == 0
+      expect refusal.contains(option)
+    }
+  })
+}
+
 test "a move that can't be made is refused" with scenarios {
   with_tool(() => {
     expect_refused(
