@@ -27,7 +27,9 @@ data Move {
   semitones: Semitones?,  // go up by N semitones, or down if N is negative
   key: Key?,  // go to this key, such as Bb or F#m, by the shorter way unless --by is given
   bars: Passage?,  // draw just bars A to B, or bar A alone, which needs no --by or --to
-} where semitones is not none or key is not none or bars is not none, "give --by, --to or both"
+}
+  where semitones is not none or key is not none or bars is not none,
+    "give at least one of --by, --to and --bars"
 
 Command is cli.Cli
 Listing is cli.Cli { bars as "--bars A-B" }
