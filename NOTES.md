@@ -42,7 +42,6 @@
 - A comment among a staff's rows is refused.
 - A comment may be indented. Between two staves, comments only choose between gaps that have the
   same number of blank lines, and a comment alone is enough of a gap.
-- Lines of dashes that don't begin at the left margin are ledger lines, however many there are.
 - A tie has to end on the next thing in its voice, on the same row. An accidental there has to agree
   with the first note, and then holds for its bar like any other. How far the `~` runs makes no
   difference, even if it stops at the other voice's head.

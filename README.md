@@ -112,7 +112,8 @@ A staff is five lines of `-` from the left margin, with a row for each space bet
 above and below go on in the same way, and their ledger lines are optional. Leave blank lines
 between staves: more of them in a row than either staff has among its own rows. The widest gap
 divides two staves, so a note that's nearer to the next staff is read on that one. Columns only give
-the order of the notes, so space them as you like.
+the order of the notes, so space them as you like. An indented staff isn't a staff: its lines are
+read as ledger lines, and its notes as those of a neighboring staff.
 
 | Mark | How to type it |
 |-|-|
@@ -131,6 +132,9 @@ the order of the notes, so space them as you like.
 With `voices: 2`, stems up are voice 1, stems down are voice 2, and a head with both is in both. A
 whole note takes a `:` where its stem would begin. A rest above the middle line is in voice 1, one
 below it is in voice 2, and one on it is in both.
+
+A `~` just after a head always ties that head. So stop a tie at the other voice's head, and don't
+type it on beyond, or that voice is tied too.
 
 An accidental holds for the notes to its right in both voices. If the two have the same length in a
 bar, and taking their notes in order of time would give one another pitch, the tune is refused. Line

@@ -56,6 +56,12 @@ test "a note that's nearer to the next staff is read on that one" {
   expect pitches_in("{staff}\n\n     O\n\n{staff}") == "F5 | F5 A5"
 }
 
+test "an indented staff's lines are ledger lines" {
+  indented = on_staff(["  O"]).lines().map(line => " {line}").join("\n")
+  expect pitches_in("{on_staff(["O"])}\n{indented}") == "F5 C4"
+  expect problem_in(indented).starts_with("1:1: there's no staff")
+}
+
 test "a lone CR doesn't end a line" {
   staff = on_staff(["O"])
   expect pitches_in("% In G\r\nkey: G\r\n{staff}") == "F#5"
@@ -138,6 +144,12 @@ test "a colon gives a whole note its voice, and its row gives a rest one" {
 test "an accidental reaches the other voice, but not a note that's tied" {
   expect two_voices_in([" |      ", "#@  @", "    |"]) == ("E#5", "E#5")
   expect two_voices_in(["|      |  |", "@~ #@  @  @", "    |"]) == ("E5 E5 E#5", "E#5")
+}
+
+test "a tie that's typed on past the other voice's head ties that voice too" {
+  (heads, is_tied) = each(("O~~~O   O   O", false), ("O~~~O~~~O   O", true))
+  tune = read_tune("voices: 2\n{on_staff(["|       |    ", heads, "    |       |"])}")
+  expect tune.bars[0].voices.map(events => events[0].note?.is_tied == true) == [true, is_tied]
 }
 
 // Returns where a duet is refused for its timing, or else whatever is said of it.
