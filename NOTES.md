@@ -63,8 +63,8 @@
 - A bracket is refused at its `[` if it isn't closed, has anything between its ends but dashes,
   spaces and one valid number or ratio, is on a row from the top line to the bottom one, spans a bar
   line's column, or covers nothing. One that meets another `[` before its `]` isn't closed.
-- A bracket that hides all the dashes of a top line, on a staff with no bar line at the margin, looks
-  like one above a staff that lacks a line, and the refusal is for that.
+- A bracket that hides all the dashes of a top line, on a staff with no bar line at the margin,
+  looks like one above a staff that lacks a line, and the refusal is for that.
 - If two brackets of one voice share a column, the message points to the one that begins further
   right, or to the lower if they begin together.
 - A `]`, a number or a dash that's outside any bracket is judged by itself, at its own place.

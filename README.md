@@ -76,9 +76,9 @@ that goes past the end is refused. The drawing keeps `pickup:` only if A is 1.
 
 If a tie crosses an end of the passage, `notes` lists its sound whole if it starts in the passage,
 and otherwise leaves it out, even if it crosses both ends. `transpose` draws just the notes that are
-inside, at the same pitch, and so cuts the sound. Both say so on standard error, which doesn't change
-the exit code. There's a line for each voice at the start, then for each at the end, before any
-flags:
+inside, at the same pitch, and so cuts the sound. Both say so on standard error, which doesn't
+change the exit code. There's a line for each voice at the start, then for each at the end, before
+any flags:
 
 ```
 $ out/staves notes examples/duet.txt --bars 2 > list
@@ -105,8 +105,8 @@ it on its line is refused, even in a title or a comment.
 | `voices:` | `1` or `2` | `1` |
 
 A pickup is any fraction above 0 that's shorter than a bar. Its upper number is at most a billion,
-and its lower number has to divide 645120, so that every tuplet fits. `transpose` writes the same two
-numbers again. The lower number of `time:` is 1, 2, 4, 8, 16, 32 or 64.
+and its lower number has to divide 645120, so that every tuplet fits. `transpose` writes the same
+two numbers again. The lower number of `time:` is 1, 2, 4, 8, 16, 32 or 64.
 
 A staff is five lines of `-` from the left margin, with a row for each space between them. Rows
 above and below go on in the same way, and their ledger lines are optional. Leave blank lines
@@ -250,4 +250,5 @@ random tunes in every clef and key, and says exactly what should be printed for 
 passages. A plain second reader (src/plain_reader.tests) has to agree with the program on typed,
 drawn and damaged tunes, and on each mark added to each cell of one tune. Both follow this page, so
 they can't show that the notation itself is what's wanted. A tune of 4,000 dense bars also goes
-through the built program, and so do one of 40,000 silent bars and a single bar of 28,000 tuplets.
+through the built program, and so do one of 40,000 silent bars, one sound that's tied through as
+many, and a single bar of 28,000 tuplets.

@@ -132,3 +132,17 @@ rows = [" " + "[7] " * COUNT] + [f"|{cell * 2 * COUNT}".replace("r1r1", " O  ") 
 tune = f"time: {4 * BARS}/1\n" + "\n".join(rows)
 for text in tune, run(tune, "transpose", "--by", "2"):
     assert sounds_in(text, 0)[-1][2:4] == (str(Fraction(4, 7) * (COUNT - 1)), "4/7")
+
+# One sound may be tied through any number of bars, after a pickup that's timed to the finest part.
+TIED = 10 * BARS
+rows = [f"|{cell}" + f"|{cell.replace('r1', 'O~')}" * TIED for cell in cells]
+tune = "pickup: 1/645120\n" + "\n".join(rows).replace("~\n", " \n")
+for command, first, fates in [
+    ("notes", 1, ["listed whole"]),
+    ("notes", 3, ["left out"] * 2),
+    ("transpose", 3, ["cut"] * 2),
+]:
+    arguments = [os.environ["PROGRAM"], command, "--bars", f"{first}-{TIED}"]
+    done = subprocess.run(arguments, input=tune, capture_output=True, text=True, check=True)
+    assert [line.split(" sound is ")[1] for line in done.stderr.splitlines()] == fates
+    assert (f"\t1/645120\t{TIED}\tC5\t" in done.stdout) == (first == 1)
