@@ -41,7 +41,7 @@ fn crossings(tune: Tune, passage: Passage) -> List<Crossing> {
     }
   }
 
-  // If there are none, drawing the passage shortens no sound.
+  // If there are none, cutting the passage out takes no tie from its last bar.
   claim if result.is_empty() and are_well_formed(tune.bars, tune.settings.voices) {
     every voice in 0..tune.settings.voices {
       events_of(passage.cut_from(tune).bars[passage.last - passage.first], voice)
