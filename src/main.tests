@@ -27,6 +27,11 @@ fn list_of(rows: [Str]) -> Text {
   heading + rows.map(row => "{row.replace(" ", "\t")}\n").join("")
 }
 
+// A refused run writes one line on standard error, and no output.
+fn refusal(line: Str) -> CommandResult { CommandResult { exit_code: 2, stderr: "{line}\n" } }
+
+const every_command: List<Text> = ["notes", "check", "transpose --by 2"]
+
 fn with_tool(scene: fn()) {
   scenarios.run(main, autostart: false, files: [("waltz", waltz), ("bad", on_staff(["@"]))], scene)
 }
@@ -96,10 +101,7 @@ const mistimed =
 test "a duet is refused if the page and the timing give a note different pitches" with scenarios {
   (input, place) = each((sharp_too_early, "7:20"), (sharp_too_late, "7:8"))
   with_tool(() => {
-    for command in ["notes", "check", "transpose --by 2"] {
-      expect run_command(command, input: input)
-        == CommandResult { exit_code: 2, stderr: "<stdin>:{place}: {mistimed}\n" }
-    }
+    expect run_command(each(every_command), input: input) == refusal("<stdin>:{place}: {mistimed}")
   })
 }
 
@@ -375,8 +377,10 @@ test "transpose writes a tuplet's pickup again" with scenarios {
 }
 
 test "a pickup that no tuplet can give is refused for its lower number" with scenarios {
-  message = "2:1: pickup's lower number has to divide 645120, as in 1/8 or 1/12"
-  with_tool(() => expect_always_refused(triplet_pickup.replace("1/12", "1/11"), message))
+  with_tool(() => {
+    expect run_command(each(every_command), input: triplet_pickup.replace("1/12", "1/11"))
+      == refusal("<stdin>:2:1: pickup's lower number has to divide 645120, as in 1/8 or 1/12")
+  })
 }
 
 const tied_tuplets = """
@@ -535,27 +539,22 @@ const nested_tuplets = """
                   [----3----]
   """
 
-fn expect_always_refused(input: Str, message: Str) {
-  for command in ["notes", "check", "transpose --by 2"] {
-    expect run_command(command, input: input)
-      == CommandResult { exit_code: 2, stderr: "<stdin>:{message}\n" }
-  }
-}
-
 test "every command refuses tuplets that cross a bar line, or nest" with scenarios {
+  command = each(every_command)
   with_tool(() => {
-    expect_always_refused(over_a_bar_line, "3:9: a bracket can't span a bar line's column")
-    expect_always_refused(
-      nested_tuplets,
-      "13:17: two brackets of one voice can't share a column, so tuplets can't nest",
+    expect run_command(command, input: over_a_bar_line)
+      == refusal("<stdin>:3:9: a bracket can't span a bar line's column")
+    expect run_command(command, input: nested_tuplets) == refusal(
+      "<stdin>:13:17: two brackets of one voice can't share a column, so tuplets can't nest"
     )
   })
 }
 
 test "a bracket over the very start of the top line is refused at its '['" with scenarios {
-  input = "[-3-]{whole_f[5..]}\n"
-  message = "1:1: a bracket has to be above the top line or below the bottom one"
-  with_tool(() => expect_always_refused(input, message))
+  with_tool(() => {
+    expect run_command(each(every_command), input: "[-3-]{whole_f[5..]}\n")
+      == refusal("<stdin>:1:1: a bracket has to be above the top line or below the bottom one")
+  })
 }
 
 // Voice 2's C starts at 1/4, but is typed to the left of a sharp that really starts at 1/6.
@@ -577,7 +576,10 @@ const sharp_in_a_triplet = """
   """
 
 test "a duet's accidentals are checked against its real starts and lengths" with scenarios {
-  with_tool(() => expect_always_refused(sharp_in_a_triplet, "9:10: {mistimed}"))
+  with_tool(() => {
+    expect run_command(each(every_command), input: sharp_in_a_triplet)
+      == refusal("<stdin>:9:10: {mistimed}")
+  })
 }
 
 test "a tune with tuplets comes back from another key with the same list" with scenarios {
@@ -775,26 +777,26 @@ const long_tie = """
   |-----------|------|------------||
   """
 
-// What's said of the ties at the ends of a passage of `long_tie`.
-fn long_tie_notices(bars: Str, fate: Str) -> Text {
-  ties: List<Str> = match bars {
-    "1" => ["3:1: bar 1 has a tie out of"]
-    "2" => ["3:13: bar 2 has a tie into", "3:13: bar 2 has a tie out of"]
-    "2-3" => ["3:13: bar 2 has a tie into"]
-    else => ["3:20: bar 3 has a tie into"]
-  }
-
-  ties.map(tie => "<stdin>:{tie} the passage: its sound is {fate}\n").join("")
-}
-
 test "a tied sound is listed whole, and only in the passage where it starts" with scenarios {
-  (bars, stdout) = each(
-    ("1", list_of(["1 1 0 1/4 D5 74 0.000 0.500", "1 1 1/4 1 C#5 73 0.500 2.500"])),
-    ("2", list_of([])),
-    ("2-3", list_of(["1 3 3/4 1/4 C5 72 1.500 2.000"])),
+  (bars, stdout, stderr) = each(
+    (
+      "1",
+      list_of(["1 1 0 1/4 D5 74 0.000 0.500", "1 1 1/4 1 C#5 73 0.500 2.500"]),
+      "<stdin>:3:1: bar 1 has a tie out of the passage: its sound is listed whole\n",
+    ),
+    (
+      "2",
+      list_of([]),
+      "<stdin>:3:13: bar 2 has a tie into the passage: its sound is left out\n"
+        + "<stdin>:3:13: bar 2 has a tie out of the passage: its sound is left out\n",
+    ),
+    (
+      "2-3",
+      list_of(["1 3 3/4 1/4 C5 72 1.500 2.000"]),
+      "<stdin>:3:13: bar 2 has a tie into the passage: its sound is left out\n",
+    ),
   )
 
-  stderr = long_tie_notices(bars, if bars == "1" { "listed whole" } else { "left out" })
   with_tool(() => {
     expect run_command("notes --bars {bars}", input: long_tie) == CommandResult { stdout, stderr }
   })
@@ -880,16 +882,33 @@ test "transpose --bars moves a single bar" with scenarios {
 }
 
 test "a drawn passage cuts the ties at its ends, and keeps their pitches" with scenarios {
-  (bars, stdout) = each(
-    ("1", list_of(["1 1 0 1/4 D5 74 0.000 0.500", "1 1 1/4 1/4 C#5 73 0.500 1.000"])),
-    ("2", list_of(["1 1 0 1/2 C#5 73 0.000 1.000"])),
-    ("2-3", list_of(["1 1 0 3/4 C#5 73 0.000 1.500", "1 2 3/4 1/4 C5 72 1.500 2.000"])),
-    ("3", list_of(["1 1 0 1/4 C#5 73 0.000 0.500", "1 1 1/4 1/4 C5 72 0.500 1.000"])),
+  (bars, stdout, stderr) = each(
+    (
+      "1",
+      list_of(["1 1 0 1/4 D5 74 0.000 0.500", "1 1 1/4 1/4 C#5 73 0.500 1.000"]),
+      "<stdin>:3:1: bar 1 has a tie out of the passage: its sound is cut\n",
+    ),
+    (
+      "2",
+      list_of(["1 1 0 1/2 C#5 73 0.000 1.000"]),
+      "<stdin>:3:13: bar 2 has a tie into the passage: its sound is cut\n"
+        + "<stdin>:3:13: bar 2 has a tie out of the passage: its sound is cut\n",
+    ),
+    (
+      "2-3",
+      list_of(["1 1 0 3/4 C#5 73 0.000 1.500", "1 2 3/4 1/4 C5 72 1.500 2.000"]),
+      "<stdin>:3:13: bar 2 has a tie into the passage: its sound is cut\n",
+    ),
+    (
+      "3",
+      list_of(["1 1 0 1/4 C#5 73 0.000 0.500", "1 1 1/4 1/4 C5 72 0.500 1.000"]),
+      "<stdin>:3:20: bar 3 has a tie into the passage: its sound is cut\n",
+    ),
   )
 
   with_tool(() => {
     drawn = run_command("transpose --bars {bars}", input: long_tie)
-    expect drawn.exit_code == 0 and drawn.stderr == long_tie_notices(bars, "cut")
+    expect drawn.exit_code == 0 and drawn.stderr == stderr
     expect run_command("notes", input: drawn.stdout) == CommandResult { stdout }
   })
 }
@@ -998,11 +1017,9 @@ test "a passage's start is told of first, then its end, and then the flags" with
 test "a refused run says nothing of ties" with scenarios {
   with_tool(() => {
     expect run_command("{each("notes", "transpose")} --bars 2-3", input: tied_sharp)
-      == CommandResult { exit_code: 2, stderr: "staves: the tune has 2 bars\n" }
-    expect run_command("transpose --bars 2 --by 60", input: tied_sharp) == CommandResult {
-      exit_code: 2,
-      stderr: "<stdin>:3:14: bar 2 would have A#9, which is outside MIDI's range\n",
-    }
+      == refusal("staves: the tune has 2 bars")
+    expect run_command("transpose --bars 2 --by 60", input: tied_sharp)
+      == refusal("<stdin>:3:14: bar 2 would have A#9, which is outside MIDI's range")
   })
 }
 
@@ -1021,27 +1038,27 @@ test "a short last bar is drawn as it stands, with or without the pickup" with s
 test "only the passage has to stay in range, and its bars keep their numbers" with scenarios {
   with_tool(() => {
     expect run_command("transpose waltz --bars 2 --by 60").exit_code == 0
-    expect_refused(
-      "transpose waltz --bars 2 --by 61",
-      "waltz:5:16: bar 2 would have Ab9, which is outside MIDI's range",
-    )
+    expect run_command("transpose waltz --bars 2 --by 61")
+      == refusal("waltz:5:16: bar 2 would have Ab9, which is outside MIDI's range")
   })
 }
+
+const malformed_range =
+  "staves: --bars must be a bar or a range of bars, such as 3 or 3-5, from 1 up and with the "
+    + "lower first (see --help)"
 
 test "a range that's malformed or goes past the end is refused" with scenarios {
   command: Str = each("notes", "transpose")
   with_tool(() => {
     for bars in ["3-5", "5", "1-9223372036854775807"] {
       expect run_command("{command} --bars {bars}", input: ode_to_joy)
-        == CommandResult { exit_code: 2, stderr: "staves: the tune has 4 bars\n" }
+        == refusal("staves: the tune has 4 bars")
     }
 
     expect run_command("{command} --bars 2", input: on_staff(["r2"]))
-      == CommandResult { exit_code: 2, stderr: "staves: the tune has 1 bar\n" }
+      == refusal("staves: the tune has 1 bar")
     for bars in ["3-2", "0", "0-2", "-2", "2-", "1-2-3", "+2", "1-+2", "1.5", "1,2", "x", ""] {
-      refusal = run_command("{command} --bars={bars}", input: ode_to_joy)
-      expect refusal.exit_code == 2 and refusal.stdout == ""
-      expect refusal.stderr.contains("must be a bar or a range of bars")
+      expect run_command("{command} --bars={bars}", input: ode_to_joy) == refusal(malformed_range)
     }
   })
 }
@@ -1050,7 +1067,7 @@ test "a tune is refused for what's outside the passage" with scenarios {
   command: Str = each("notes", "transpose")
   with_tool(() => {
     expect run_command("{command} --bars 1", input: on_staff(["O ! @"]))
-      == CommandResult { exit_code: 2, stderr: "<stdin>:1:7: a filled head needs a stem\n" }
+      == refusal("<stdin>:1:7: a filled head needs a stem")
   })
 }
 
@@ -1059,20 +1076,15 @@ test "the help shows --bars, which check doesn't take" with scenarios {
     expect run_command("--help").stdout.contains("--bars")
     expect run_command("notes --help").stdout.contains("--bars A-B")
     expect run_command("transpose --help").stdout.contains("--bars A-B")
-    expect_refused("check waltz --bars 1", "staves: unknown option --bars (see --help)")
+    expect run_command("check waltz --bars 1")
+      == refusal("staves: unknown option --bars (see --help)")
   })
-}
-
-fn expect_refused(arguments: Str, message: Str) {
-  expect run_command(arguments) == CommandResult { exit_code: 2, stderr: "{message}\n" }
 }
 
 test "a bare transpose names --bars too" with scenarios {
   with_tool(() => {
-    expect_refused(
-      "transpose waltz",
-      "staves: give at least one of --by, --to and --bars (see --help)",
-    )
+    expect run_command("transpose waltz")
+      == refusal("staves: give at least one of --by, --to and --bars (see --help)")
   })
 }
 
@@ -1080,47 +1092,48 @@ test "a bare transpose names each option in its help, and any one of them is eno
     with scenarios {
   values: Map<Text, Text> = Map.of_pairs([("N", "2"), ("KEY", "A"), ("A-B", "1-2")])
   with_tool(() => {
-    refusal = run_command("transpose waltz").stderr
+    message = run_command("transpose waltz").stderr
     help = run_command("transpose --help").stdout
     options = help.lines().filter(line => line.starts_with("  --"))
     expect options.size >= 3
     for line in options {
       [option, value, ..] = line.words().list() else panic("an option takes a value")
       expect run_command("transpose waltz {option} {values[value]}").exit_code == 0
-      expect refusal.contains(option)
+      expect message.contains(option)
     }
   })
 }
 
 test "a move that can't be made is refused" with scenarios {
   with_tool(() => {
-    expect_refused(
-      "transpose waltz --to Am",
-      "staves: the tune is in G major, so the new key has to be major too",
-    )
-    expect_refused(
-      "transpose waltz --by -2 --to A",
-      "staves: --by -2 leads from G major to F major, not to A major",
-    )
-    expect_refused(
-      "transpose waltz --by 50",
-      "waltz:5:1: bar 1 would have G#9, which is outside MIDI's range",
-    )
+    expect run_command("transpose waltz --to Am")
+      == refusal("staves: the tune is in G major, so the new key has to be major too")
+    expect run_command("transpose waltz --by -2 --to A")
+      == refusal("staves: --by -2 leads from G major to F major, not to A major")
+    expect run_command("transpose waltz --by 50")
+      == refusal("waltz:5:1: bar 1 would have G#9, which is outside MIDI's range")
     expect run_command("transpose waltz --by 49").exit_code == 0
-    for options in ["", "--to H", "--by 128", "--by x"] {
-      expect run_command("transpose waltz {options}").exit_code == 2
+    for (options, why) in [
+      ("", "give at least one of --by, --to and --bars"),
+      ("--to H", "--to must be a key of up to seven sharps or flats, such as Bb or F#m"),
+      ("--by 128", "--by must be -127 to 127"),
+      ("--by x", "--by has to be an integer"),
+    ] {
+      expect run_command("transpose waltz {options}") == refusal("staves: {why} (see --help)")
     }
   })
 }
 
+const no_staff =
+  "there's no staff: a staff is five lines of dashes from the left margin, with a row between "
+    + "each two"
+
 test "input that can't be read ends with 2 and no output" with scenarios {
   with_tool(() => {
-    expect run_command("notes bad")
-      == CommandResult { exit_code: 2, stderr: "bad:1:3: a filled head needs a stem\n" }
-    expect run_command("notes", input: "").stderr.starts_with("<stdin>:1:1: there's no staff")
-    expect run_command("notes x")
-      == CommandResult { exit_code: 2, stderr: "staves: \"x\": no such file or folder\n" }
-    expect run_command("sing").exit_code == 2
+    expect run_command("notes bad") == refusal("bad:1:3: a filled head needs a stem")
+    expect run_command("notes", input: "") == refusal("<stdin>:1:1: {no_staff}")
+    expect run_command("notes x") == refusal("staves: \"x\": no such file or folder")
+    expect run_command("sing") == refusal("staves: unknown command sing (see --help)")
   })
 }
 
@@ -1139,20 +1152,22 @@ const whole_f = """
   """
 
 test "a lone CR in a title or a comment can't hide the key" with scenarios {
+  command = each(every_command)
   with_tool(() => {
-    expect_always_refused("title: A\rkey: D\n\n{whole_f}\n", "1:9: {lone_cr}")
+    expect run_command(command, input: "title: A\rkey: D\n\n{whole_f}\n")
+      == refusal("<stdin>:1:9: {lone_cr}")
     input = "time: 4/4\n% In G\rkey: G\n\n{whole_f}\n".replace("\n", "\r\n")
-    expect_always_refused(input, "2:7: {lone_cr}")
+    expect run_command(command, input: input) == refusal("<stdin>:2:7: {lone_cr}")
   })
 }
 
-const bad_title = "<stdin>:1:1: title has to be some text, in UTF-8\n"
+const bad_title = "<stdin>:1:1: title has to be some text, in UTF-8"
 
 test "a title that isn't UTF-8 is refused, though a comment needn't be" with scenarios {
   latin_1 = concat(["F", [u8(0xfc)], "r Elise\n", waltz])
   with_tool(() => {
     expect run_command("transpose --by 2", input: concat(["title: ", latin_1]))
-      == CommandResult { exit_code: 2, stderr: bad_title }
+      == refusal(bad_title)
     expect run_command("transpose --by 2", input: concat(["% ", latin_1]))
       == run_command("transpose --by 2 waltz")
   })
@@ -1164,12 +1179,12 @@ test "a title is redrawn byte for byte, or else refused" (text: Text, raw: List<
   with_tool(() => {
     moved = run_command("transpose --by 2", input: concat([line, "\n", waltz]))
     if line.find('\r') is some(at) {
-      stderr = "<stdin>:1:{line[..at].utf8_lossy().char_count() + 1}: {lone_cr}\n"
-      expect moved == CommandResult { exit_code: 2, stderr }
+      column = line[..at].utf8_lossy().char_count() + 1
+      expect moved == refusal("<stdin>:1:{column}: {lone_cr}")
     } else if line.utf8() is some(title) and not title.contains("\u{fffd}") {
       expect moved.exit_code == 0 and moved.stdout.starts_with("{title}\n")
     } else {
-      expect moved == CommandResult { exit_code: 2, stderr: bad_title }
+      expect moved == refusal(bad_title)
     }
   })
 }
