@@ -1,10 +1,11 @@
-// These tests run the real main on a simulated machine.
+// Runs the real main on a simulated machine. This file tests the command line, and has the helpers
+// for end_to_end/, where each subject has a file of its own.
 import server/scenarios { CommandResult, run_command, start_command }
 import ./pictures { on_staff }
 import ./theory { Heard }
 import ./typist { BarCount, type_tune }
 
-const waltz = """
+pub const waltz = """
   key: G
   time: 3/4
   tempo: 90
@@ -23,16 +24,17 @@ const waltz = """
 const heading = "voice\tbar\tstart\tlength\tpitch\tmidi\tstart_s\tend_s\n"
 
 // Turns rows whose cells are separated by spaces into a note list.
-fn list_of(rows: [Str]) -> Text {
+pub fn list_of(rows: [Str]) -> Text {
   heading + rows.map(row => "{row.replace(" ", "\t")}\n").join("")
 }
 
 // A refused run writes one line on standard error, and no output.
-fn refusal(line: Str) -> CommandResult { CommandResult { exit_code: 2, stderr: "{line}\n" } }
+pub fn refusal(line: Str) -> CommandResult { CommandResult { exit_code: 2, stderr: "{line}\n" } }
 
-const every_command: List<Text> = ["notes", "check", "transpose --by 2"]
+pub const every_command: List<Text> = ["notes", "check", "transpose --by 2"]
 
-fn with_tool(scene: fn()) {
+// The machine has two files: "waltz", and "bad", which can't be read as a tune.
+pub fn with_tool(scene: fn()) {
   scenarios.run(main, autostart: false, files: [("waltz", waltz), ("bad", on_staff(["@"]))], scene)
 }
 
@@ -48,190 +50,6 @@ test "notes lists a file or standard input" with scenarios {
     expect run_command("notes", input: waltz) == CommandResult { stdout }
     expect run_command("notes -", input: "\u{feff}{waltz.replace("\n", "\r\n")}")
       == CommandResult { stdout }
-  })
-}
-
-test "a bar of the wrong length is flagged, and lasts as long as it's written" with scenarios {
-  input = on_staff(["r2 ! O"])
-  stderr = "<stdin>:1:1: bar 1 lasts 1/2, but should last 1\n"
-  stdout = list_of(["1 2 1/2 1 F5 77 1.000 3.000"])
-  with_tool(() => {
-    expect run_command("check waltz") == CommandResult {}
-    expect run_command("check", input: input) == CommandResult { exit_code: 1, stderr }
-    expect run_command("notes", input: input) == CommandResult { exit_code: 1, stdout, stderr }
-  })
-}
-
-// Voice 2's half note is on beat 1, but is typed to the right of the sharp on beat 3.
-const sharp_too_early = """
-  voices: 2
-
-     |   |   |   |
-  |--|---|---|---|------------|
-  |  |   |   |   |            |
-  |--@---|---|---@------------|
-  |      @  #@       O        |
-  |------------------|---O----|
-  |                  |   |    |
-  |------------------|---|----|
-  |                      |    |
-  |---------------------------|
-  """
-
-// Voice 2's sharp is on beat 1, but is typed to the right of the C on beat 2.
-const sharp_too_late = """
-  voices: 2
-
-             |   |
-  |--|---|---|---|------------|
-  |  |   |   |   |            |
-  |--|---|---@---|------------|
-  |  @   @       @  #O        |
-  |------------------|---O----|
-  |                  |   |    |
-  |------------------|---|----|
-  |                      |    |
-  |---------------------------|
-  """
-
-const mistimed =
-  "this note's pitch depends on whether accidentals go by the page or by the timing: "
-    + "line the voices up, or give the note its own accidental"
-
-test "a duet is refused if the page and the timing give a note different pitches" with scenarios {
-  (input, place) = each((sharp_too_early, "7:20"), (sharp_too_late, "7:8"))
-  with_tool(() => {
-    expect run_command(each(every_command), input: input) == refusal("<stdin>:{place}: {mistimed}")
-  })
-}
-
-test "voices needn't be lined up if no pitch depends on it" with scenarios {
-  stdout = list_of([
-    "1 1 0 1/4 D5 74 0.000 0.500",
-    "2 1 0 1/2 C5 72 0.000 1.000",
-    "1 1 1/4 1/4 C5 72 0.500 1.000",
-    "1 1 1/2 1/4 C#5 73 1.000 1.500",
-    "2 1 1/2 1/2 B4 71 1.000 2.000",
-    "1 1 3/4 1/4 D5 74 1.500 2.000",
-  ])
-
-  with_tool(() => {
-    expect run_command("notes", input: sharp_too_early.replace("#@       O", "#@      nO"))
-      == CommandResult { stdout }
-  })
-}
-
-test "voices of different lengths are flagged, and their accidentals go by the page"
-    with scenarios {
-  stdout = list_of([
-    "1 1 0 1/4 D5 74 0.000 0.500",
-    "2 1 0 1/2 C#5 73 0.000 1.000",
-    "1 1 1/4 1/4 C5 72 0.500 1.000",
-    "1 1 1/2 1/4 C#5 73 1.000 1.500",
-    "2 1 1/2 1/4 B4 71 1.000 1.500",
-    "1 1 3/4 1/4 D5 74 1.500 2.000",
-  ])
-
-  stderr = "<stdin>:4:1: bar 1, voice 2 lasts 3/4, but should last 1\n"
-  with_tool(() => {
-    expect run_command("notes", input: sharp_too_early.replace("|---O", "|---@"))
-      == CommandResult { exit_code: 1, stdout, stderr }
-  })
-}
-
-// Expects a tune with no flags, which is redrawn with its whole rests and no other kind.
-fn expect_kept_silent(input: Str, stdout: Str) {
-  expect run_command("notes", input: input) == CommandResult { stdout }
-  drawn = run_command("transpose --by 0", input: input).stdout
-  expect run_command("notes", input: drawn) == CommandResult { stdout }
-  expect drawn.contains("r1") and not ["r1.", "r2", "r4"].any(rest => drawn.contains(rest))
-}
-
-test "a lone r1 is a silent bar in 3/4" with scenarios {
-  input = """
-    time: 3/4
-
-    |---------|---------|---------|
-    |         |         |         |
-    |---------|---r1----|--|------|
-    |  |      |         |  |      |
-    |--|------|---------|--|------|
-    |  |      |         |  O.     |
-    |--O.-----|---------|---------|
-    |         |         |         |
-    |---------|---------|---------|
-    """
-
-  stdout = list_of(["1 1 0 3/4 G4 67 0.000 1.500", "1 3 3/2 3/4 A4 69 3.000 4.500"])
-  with_tool(() => expect_kept_silent(input, stdout))
-}
-
-test "a lone r1 fills a long bar, but one beside a note doesn't" with scenarios {
-  input = """
-    time: 3/2
-
-    |---------|------------|---------|
-    |         |            |         |
-    |---r1----|--r1--------|---------|
-    |         |        |   |         |
-    |---------|--------|---|---------|
-    |         |        |   |  O.     |
-    |---------|--------O---|---------|
-    |         |            |         |
-    |---------|------------|---------|
-    """
-
-  stdout = list_of(["1 2 5/2 1/2 G4 67 5.000 6.000", "1 3 3 3/2 A4 69 6.000 9.000"])
-  with_tool(() => expect_kept_silent(input, stdout))
-}
-
-test "a silent bar may be a pickup, a short last bar, or in one voice" with scenarios {
-  input = """
-    time: 3/4
-    pickup: 1/4
-    voices: 2
-
-       |                          |
-    |--|-----|--------|--------|--|-----|
-    |  |     |        |  r1    |  |     |
-    |--@-----|--------|--------|--|-----|
-    |        |        |        |  O     |
-    |--------|--r1----|--------|--------|
-    |        |        |        |        |
-    |--------|--------|--O.----|--------|
-    |  r1    |        |  |     |  r1    |
-    |--------|--------|--|-----|--------|
-                         |
-    """
-
-  stdout = list_of([
-    "1 1 0 1/4 D5 74 0.000 0.500",
-    "2 3 1 3/4 G4 67 2.000 3.500",
-    "1 4 7/4 1/2 C5 72 3.500 4.500",
-  ])
-  with_tool(() => expect_kept_silent(input, stdout))
-}
-
-test "an r1 that has a dot, or shares its bar, keeps its length" with scenarios {
-  input = """
-    time: 3/4
-
-    |---------|------------|---------|
-    |         |            |         |
-    |---r1.---|--r1--------|--|------|
-    |         |        |   |  |      |
-    |---------|--------|---|--|------|
-    |         |        |   |  O.     |
-    |---------|--------@---|---------|
-    |         |            |         |
-    |---------|------------|---------|
-    """
-
-  stdout = list_of(["1 2 5/2 1/4 G4 67 5.000 5.500", "1 3 11/4 3/4 A4 69 5.500 7.000"])
-  stderr = "<stdin>:3:1: bar 1 lasts 3/2, but should last 3/4\n"
-    + "<stdin>:3:11: bar 2 lasts 5/4, but should last 3/4\n"
-  with_tool(() => {
-    expect run_command("notes", input: input) == CommandResult { exit_code: 1, stdout, stderr }
   })
 }
 
@@ -554,31 +372,6 @@ test "a bracket over the very start of the top line is refused at its '['" with 
   with_tool(() => {
     expect run_command(each(every_command), input: "[-3-]{whole_f[5..]}\n")
       == refusal("<stdin>:1:1: a bracket has to be above the top line or below the bottom one")
-  })
-}
-
-// Voice 2's C starts at 1/4, but is typed to the left of a sharp that really starts at 1/6.
-const sharp_in_a_triplet = """
-  time: 2/4
-  voices: 2
-
-    [---------3---------]
-     |           |     |
-  |--|-----------|-----|----||
-  |  |           |     |    ||
-  |--@-----------|-----@----||
-  |        @    #@          ||
-  |--------|----------------||
-  |        |                ||
-  |--@-----|----------------||
-  |  |                      ||
-  |--|----------------------||
-  """
-
-test "a duet's accidentals are checked against its real starts and lengths" with scenarios {
-  with_tool(() => {
-    expect run_command(each(every_command), input: sharp_in_a_triplet)
-      == refusal("<stdin>:9:10: {mistimed}")
   })
 }
 
