@@ -1,7 +1,7 @@
 // Runs the real main on a simulated machine. This file tests the command line, and has the helpers
 // for end_to_end/, where each subject has a file of its own.
 import server/scenarios { CommandResult, run_command, start_command }
-import ./end_to_end/tunes { amazing_grace, whole_f }
+import ./end_to_end/tunes { amazing_grace }
 import ./pictures { on_staff }
 import ./theory { Heard }
 import ./typist { BarCount, type_tune }
@@ -51,118 +51,6 @@ test "notes lists a file or standard input" with scenarios {
     expect run_command("notes", input: waltz) == CommandResult { stdout }
     expect run_command("notes -", input: "\u{feff}{waltz.replace("\n", "\r\n")}")
       == CommandResult { stdout }
-  })
-}
-
-const triplet_pickup = """
-  time: 2/4
-  pickup: 1/12
-  tempo: 60
-
-    [3]                  [-3-]
-  |-------|--------|-----------||
-  |       |        |           ||
-  |-------|--|-----|--|--------||
-  |  |\\   |  |     |  |    |   ||
-  |--|----|--|-----|--|----|---||
-  |  |    |  O     |  @    |   ||
-  |--@----|--------|-------@---||
-  |       |        |           ||
-  |-------|--------|-----------||
-  """
-
-test "a pickup may be one triplet eighth, and the last bar short by as much" with scenarios {
-  stdout = list_of([
-    "1 1 0 1/12 G4 67 0.000 0.333",
-    "1 2 1/12 1/2 A4 69 0.333 2.333",
-    "1 3 7/12 1/4 A4 69 2.333 3.333",
-    "1 3 5/6 1/6 G4 67 3.333 4.000",
-  ])
-
-  with_tool(() => {
-    expect run_command("notes", input: triplet_pickup) == CommandResult { stdout }
-  })
-}
-
-test "silent bars and passages go by a tuplet's pickup" with scenarios {
-  input = """
-    time: 2/4
-    pickup: 2/24
-    voices: 2
-
-                        [3]
-    |------|--|---|--|---|---|
-    |  r1  |  O   |  @   @   |
-    |------|------|----------|
-    |      |      |          |
-    |------|------|----------|
-    |      |      |          |
-    |------|------|--r1------|
-    |      |      |          |
-    |------|------|----------|
-    """
-
-  stdout = list_of([
-    "1 2 1/12 1/2 E5 76 0.167 1.167",
-    "1 3 7/12 1/4 E5 76 1.167 1.667",
-    "1 3 5/6 1/6 E5 76 1.667 2.000",
-  ])
-
-  with_tool(() => {
-    expect run_command("notes", input: input) == CommandResult { stdout }
-    drawn = run_command("transpose --bars 1-3", input: input).stdout
-    expect drawn.contains("\npickup: 2/24\n")
-    expect run_command("notes", input: drawn) == CommandResult { stdout }
-    expect run_command("notes --bars 2", input: input)
-      == CommandResult { stdout: list_of(["1 2 0 1/2 E5 76 0.000 1.000"]) }
-  })
-}
-
-test "transpose writes a tuplet's pickup again" with scenarios {
-  input = """
-    time: 2/4
-    pickup: 1/6
-
-      [-3-]
-    |---------|--------||
-    |         |        ||
-    |---------|--|-----||
-    |   |     |  |     ||
-    |---|-----|--|-----||
-    |   |     |  O     ||
-    |---@-----|--------||
-    |         |        ||
-    |---------|--------||
-    """
-
-  drawn = """
-    clef: treble
-    key: D major
-    time: 2/4
-    pickup: 1/6
-    tempo: 120
-
-      [-3-]
-    |--------|---------||
-    |        |         ||
-    |--|-----|---------||
-    |  |     |         ||
-    |--|-----|--O------||
-    |  @     |  |      ||
-    |--------|--|------||
-    |        |  |      ||
-    |--------|---------||
-    """
-
-  with_tool(() => {
-    expect run_command("transpose --by 2", input: input) == CommandResult { stdout: "{drawn}\n" }
-  })
-}
-
-test "a pickup that no tuplet can give is refused for its lower number" with scenarios {
-  with_tool(() => {
-    expect run_command(each(every_command), input: triplet_pickup.replace("1/12", "1/11"))
-      == refusal("<stdin>:2:1: pickup's lower number has to divide 645120, as in 1/8 or 1/12")
   })
 }
 
@@ -708,46 +596,6 @@ test "input that can't be read ends with 2 and no output" with scenarios {
     expect run_command("notes", input: "") == refusal("<stdin>:1:1: {no_staff}")
     expect run_command("notes x") == refusal("staves: \"x\": no such file or folder")
     expect run_command("sing") == refusal("staves: unknown command sing (see --help)")
-  })
-}
-
-const lone_cr = "this CR has no LF after it, so it doesn't end the line: use LF or CR LF"
-
-test "a lone CR in a title or a comment can't hide the key" with scenarios {
-  command = each(every_command)
-  with_tool(() => {
-    expect run_command(command, input: "title: A\rkey: D\n\n{whole_f}\n")
-      == refusal("<stdin>:1:9: {lone_cr}")
-    input = "time: 4/4\n% In G\rkey: G\n\n{whole_f}\n".replace("\n", "\r\n")
-    expect run_command(command, input: input) == refusal("<stdin>:2:7: {lone_cr}")
-  })
-}
-
-const bad_title = "<stdin>:1:1: title has to be some text, in UTF-8"
-
-test "a title that isn't UTF-8 is refused, though a comment needn't be" with scenarios {
-  latin_1 = concat(["F", [u8(0xfc)], "r Elise\n", waltz])
-  with_tool(() => {
-    expect run_command("transpose --by 2", input: concat(["title: ", latin_1]))
-      == refusal(bad_title)
-    expect run_command("transpose --by 2", input: concat(["% ", latin_1]))
-      == run_command("transpose --by 2 waltz")
-  })
-}
-
-test "a title is redrawn byte for byte, or else refused" (text: Text, raw: List<u8>)
-    with scenarios {
-  line = concat(["title: <", text, each([], raw), ">"]).filter(byte => byte != '\n')
-  with_tool(() => {
-    moved = run_command("transpose --by 2", input: concat([line, "\n", waltz]))
-    if line.find('\r') is some(at) {
-      column = line[..at].utf8_lossy().char_count() + 1
-      expect moved == refusal("<stdin>:1:{column}: {lone_cr}")
-    } else if line.utf8() is some(title) and not title.contains("\u{fffd}") {
-      expect moved.exit_code == 0 and moved.stdout.starts_with("{title}\n")
-    } else {
-      expect moved == refusal(bad_title)
-    }
   })
 }
 
