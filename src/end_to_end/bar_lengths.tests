@@ -14,6 +14,27 @@ test "a bar of the wrong length is flagged, and lasts as long as it's written" w
   })
 }
 
+test "an empty bar is flagged" with scenarios {
+  input = """
+    time: 3/4
+
+    |-------|-----|-------||
+    |       |     |       ||
+    |--O.---|-----|--O.---||
+    |  |    |     |  |    ||
+    |--|----|-----|--|----||
+    |       |     |       ||
+    |-------|-----|-------||
+    |       |     |       ||
+    |-------|-----|-------||
+    """
+
+  stderr = "<stdin>:3:9: bar 2 lasts 0, but should last 3/4\n"
+  with_tool(() => {
+    expect run_command("check", input: input) == CommandResult { exit_code: 1, stderr }
+  })
+}
+
 // Expects a tune with no flags, which is redrawn with its whole rests and no other kind.
 fn expect_kept_silent(input: Str, stdout: Str) {
   expect run_command("notes", input: input) == CommandResult { stdout }

@@ -74,6 +74,29 @@ test "a drawn passage cuts the ties at its ends, and keeps their pitches" with s
   })
 }
 
+test "a passage that only holds a longer sound lists nothing" with scenarios {
+  input = """
+    time: 2/4
+
+    |------|------|------||
+    |      |      |      ||
+    |--O~~~|~~O~~~|~~O---||
+    |  |   |  |   |  |   ||
+    |--|---|--|---|--|---||
+    |      |      |      ||
+    |------|------|------||
+    |      |      |      ||
+    |------|------|------||
+    """
+
+  stderr = "<stdin>:3:8: bar 2 has a tie into the passage: its sound is left out\n"
+    + "<stdin>:3:8: bar 2 has a tie out of the passage: its sound is left out\n"
+  with_tool(() => {
+    expect run_command("notes --bars 2", input: input)
+      == CommandResult { stdout: list_of([]), stderr }
+  })
+}
+
 const little_duet = """
   title: Little duet
   key: G major

@@ -36,3 +36,51 @@ test "a move that can't be made is refused" with scenarios {
     }
   })
 }
+
+const sharps_in_a_minor = """
+  key: Am
+  time: 3/4
+
+  |------------------||
+  |                  ||
+  |--|----|-----|----||
+  |  |    |     |    ||
+  |--|----|-----|----||
+  |  @    |    x@    ||
+  |------#@----------||
+  |                  ||
+  |------------------||
+  """
+
+test "a note that would need a triple sharp is drawn on the next letter" with scenarios {
+  drawn = """
+    clef: treble
+    key: A# minor
+    time: 3/4
+    tempo: 120
+
+    |---------------------||
+    |                     ||
+    |--|------------------||
+    |  |      |           ||
+    |--|------|-----@-----||
+    |  @      |     |     ||
+    |--------x@-----|-----||
+    |               |     ||
+    |---------------------||
+    """
+
+  with_tool(() => {
+    expect run_command("transpose --to A#m", input: sharps_in_a_minor)
+      == CommandResult { stdout: "{drawn}\n" }
+  })
+}
+
+test "a move in a minor key is refused as one in a major key is" with scenarios {
+  with_tool(() => {
+    expect run_command("transpose --by 1 --to Bm", input: sharps_in_a_minor)
+      == refusal("staves: --by 1 leads from A minor to Bb minor, not to B minor")
+    expect run_command("transpose --by 57", input: sharps_in_a_minor)
+      == refusal("<stdin>:4:1: bar 1 would have G#9, which is outside MIDI's range")
+  })
+}
