@@ -1,89 +1,19 @@
 // Turns a text into a tune: groups the marks into bars and voices, and works out each note's pitch.
 import ./accidentals { pitches_in_bar }
 import ./brackets { read_brackets }
-import ./marks { Mark, Marks, read_marks }
+import ./lines { split_lines }
+import ./marks { Mark, read_marks }
 import ./pitch { Key, Pitch }
 import ./problem { Place, Problem }
 import ./settings { Settings, Voices, read_settings }
-import ./staff { Cell, Staff, find_staves, top_line }
+import ./staff { Staff, find_staves }
 import ./timing { first_mistimed, follows_timing, is_held_after, is_mistimed }
 import ./tune {
   Bar, Event, Note, Tune, are_well_formed, continues_ties, duration, held_after, held_after_bars,
   held_before, total_ticks,
 }
 import ./tuplets { add_tuplets }
-
-data WrittenBar { place: Place, marks: List<Mark> }
-
-spec fn is_undivided(bar: WrittenBar, bar_lines: [Int]) -> Bool {
-  every line in bar_lines {
-    (every mark in bar.marks { mark.cell.column < line })
-      or (every mark in bar.marks { mark.cell.column > line })
-  }
-}
-
-spec fn are_divided(first: [Mark], second: [Mark], bar_lines: [Int]) -> Bool {
-  any line in bar_lines {
-    (every mark in first { mark.cell.column < line })
-      and (every mark in second { mark.cell.column > line })
-  }
-}
-
-// The end of a staff ends a bar too. Bar lines that touch are a double bar, with no bar between.
-fn split_into_bars(staff: Staff, found: Marks) -> List<WrittenBar> {
-  proved require found.are_in_order()
-
-  // Each note and rest is in just one bar, and they stay in order.
-  claim if succeeds { result.flat_map(bar => bar.marks) == found.marks }
-
-  // No bar reaches over a bar line, and only a bar line begins a new one.
-  claim if succeeds {
-    every bar in result { is_undivided(bar, found.bar_lines) }
-  }
-
-  claim if succeeds {
-    every index in 1..result.size {
-      are_divided(result[index - 1].marks, result[index].marks, found.bar_lines)
-    }
-  }
-
-  var bars = List<WrittenBar>(), remaining: [Mark] = found.marks, left: Int? = none
-  for done, right in found.bar_lines {
-    invariant bars.flat_map(bar => bar.marks) + remaining == found.marks
-
-    invariant every index in 0..done {
-      every mark in remaining { mark.cell.column > found.bar_lines[index] }
-    }
-
-    invariant bars.size == 0
-      or (done > 0 and every mark in bars[bars.size - 1].marks {
-        mark.cell.column < found.bar_lines[done - 1]
-      })
-
-    count = remaining.partition_point(mark => mark.cell.column < right)
-    if remaining.get(count) is some(mark) and mark.cell.column == right {
-      fail staff.place(mark.cell).problem("this is in a bar line's column, so it's in neither bar")
-    }
-
-    if count > 0 or (left is some(column) and right - column > 1) {
-      bars.push(WrittenBar { place: corner(staff, left), marks: remaining[..count] })
-    }
-
-    remaining = remaining[count..]
-    left = right
-  }
-
-  if not remaining.is_empty() {
-    bars.push(WrittenBar { place: corner(staff, left), marks: remaining })
-  }
-
-  bars
-}
-
-// Returns the top left corner of the bar that follows a bar line, or else of the staff.
-fn corner(staff: Staff, bar_line: Int?) -> Place {
-  staff.place(Cell { position: top_line, column: bar_line else 0 })
-}
+import ./written_bars { WrittenBar, split_into_bars }
 
 // Says whether a beam joins a mark to the first note among those that follow it.
 fn is_beamed(staff: Staff, mark: Mark, following: [Mark]) -> Bool {
@@ -401,17 +331,6 @@ fn read_bar(staff: Staff, written: WrittenBar, settings: Settings, edit ties: [T
   Bar { place: written.place, voices }
 }
 
-// An editor may show a lone CR as the end of a line, and what follows it as a line of its own.
-fn check_line_ends(lines: [Str]) {
-  for index, line in lines {
-    if line.cut('\r') is (before, some(after)) and not after.is_blank() {
-      fail Place { line: index + 1, column: before.char_count() + 1 }.problem(
-        "this CR has no LF after it, so it doesn't end the line: use LF or CR LF"
-      )
-    }
-  }
-}
-
 pub fn read_tune(text: Str) -> Tune {
   // Joining tied notes can't hide a pitch, or run off the end of the tune.
   claim if succeeds { are_well_formed(result.bars, result.settings.voices) }
@@ -419,8 +338,7 @@ pub fn read_tune(text: Str) -> Tune {
     every voice in 0..result.settings.voices { held_after_bars(result.bars, voice) is none }
   }
 
-  lines = text.lines()
-  check_line_ends(lines)
+  lines = split_lines(text)
   (settings, first_row) = read_settings(lines)
   var bars = List<Bar>(), ties: List<Tie?> = List.filled(settings.voices, none)
   for staff in find_staves(lines, first_row) {

@@ -1,7 +1,8 @@
 // The lines above the first staff, such as "clef: bass".
+import ./lines { is_comment }
 import ./pitch { Clef, Key }
 import ./problem { Place, Problem }
-import ./rhythm { Count, Meter, Pickup, parse_count, parse_divisor, ticks_per_whole }
+import ./rhythm { Count, Meter, Pickup, fraction, parse_count, parse_divisor, ticks_per_whole }
 
 pub type Voices = Int where 1 <= it <= 2
 
@@ -24,8 +25,6 @@ table Field | expected: Str {
   tempo     | "a whole number of quarter notes a minute, such as 120"
   voices    | "1 or 2"
 }
-
-pub fn is_comment(line: Str) -> Bool { line.trim_start().starts_with("%") }
 
 // A setting's name is a word at the left margin, which no row of a staff has before a colon.
 pub fn is_setting(line: Str) -> Bool {

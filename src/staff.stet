@@ -1,6 +1,7 @@
 // Finds the staves in a text, and keeps track of which of their characters have been read.
+import ./lines { is_comment }
 import ./problem { Place }
-import ./settings { is_comment, is_setting }
+import ./settings { is_setting }
 
 // Positions count up from the bottom line. The even ones are lines, and the odd ones are spaces.
 pub const top_line = 8
