@@ -1,209 +1,21 @@
 // Turns a text into a tune: groups the marks into bars and voices, and works out each note's pitch.
 import ./accidentals { pitches_in_bar }
 import ./brackets { read_brackets }
+import ./events { Tie }
 import ./lines { split_lines }
 import ./marks { Mark, read_marks }
 import ./pitch { Key, Pitch }
-import ./problem { Place, Problem }
-import ./settings { Settings, Voices, read_settings }
+import ./problem { Place }
+import ./settings { Settings, read_settings }
 import ./staff { Staff, find_staves }
 import ./timing { first_mistimed, follows_timing, is_held_after, is_mistimed }
 import ./tune {
-  Bar, Event, Note, Tune, are_well_formed, continues_ties, duration, held_after, held_after_bars,
+  Bar, Event, Tune, are_well_formed, continues_ties, duration, held_after, held_after_bars,
   held_before, total_ticks,
 }
 import ./tuplets { add_tuplets }
+import ./voices { belongs, count_in_voice, is_voice_of, voice_from_bar }
 import ./written_bars { WrittenBar, split_into_bars }
-
-// Says whether a beam joins a mark to the first note among those that follow it.
-fn is_beamed(staff: Staff, mark: Mark, following: [Mark]) -> Bool {
-  ends = mark.head?.stem?.beamed_to else return false
-  if ends.is_empty() { return false }
-  if following.first_where(other => other.head is not none) is some(next) {
-    if next.head?.stem is some(stem) and ends.all(end => stem.covers(next.cell, end)) {
-      return true
-    }
-  }
-
-  fail staff.place(mark.cell).problem("a beam has to lead to the next note of its voice and bar")
-}
-
-// A tie that is waiting for its second note.
-data Tie { place: Place, pitch: Pitch }
-
-fn Tie.unfinished(self) -> Problem {
-  @place.problem("the next thing in this note's voice has to be a note on its row, to tie it to")
-}
-
-// Returns the pitch of the tie's second note, given what it would be with no tie. A tie takes an
-// accidental over a bar line for that note alone.
-fn Tie.finish(self, mark: Mark, untied: Pitch?) -> Pitch {
-  claim if succeeds { result == @pitch }
-
-  if untied?.step != @pitch.step { fail @unfinished() }
-  if mark.head?.sign is some(sign) and sign != @pitch.alteration {
-    fail @place.problem("this note is tied to one whose accidental gives it another pitch")
-  }
-
-  @pitch
-}
-
-// Says that a note has a pitch that agrees with its own accidental, and that a rest has none.
-spec fn suits(pitch: Pitch?, mark: Mark) -> Bool {
-  head = mark.head else return pitch is none
-  pitch is some(sounded) and sounded.alteration == (head.sign else sounded.alteration)
-}
-
-// Says that an event is what a mark shows. A note has the pitch that's `held` by a tie, if any.
-spec fn is_event_of(event: Event, mark: Mark, voice: Int, untied: Pitch?, held: Pitch?) -> Bool {
-  if event.value != mark.value or event.tuplet != mark.tuplet_in(voice) { return false }
-  head = mark.head else return event.note is none and held is none
-  note = event.note else return false
-  note.is_tied == head.is_tied
-    and note.pitch == (held else untied)
-    and note.pitch.step == untied?.step
-    and note.pitch.alteration == (head.sign else note.pitch.alteration)
-}
-
-// `pitches` has what each of the voice's marks would sound with no ties.
-fn read_voice(
-  staff: Staff,
-  marks: [Mark],
-  pitches: [Pitch?],
-  voice: Int,
-  edit tie: Tie?,
-) -> List<Event> {
-  proved require pitches.size == marks.size
-    and every index in 0..marks.size { suits(pitches[index], marks[index]) }
-
-  claim if succeeds {
-    result.size == marks.size and every index in 0..marks.size {
-      is_event_of(
-        result[index],
-        marks[index],
-        voice,
-        pitches[index],
-        held_before((old tie)?.pitch, result, index),
-      )
-    }
-  }
-
-  claim if succeeds {
-    continues_ties((old tie)?.pitch, result) and tie?.pitch == held_after(result)
-  }
-
-  if marks.is_empty() and tie is some(open) { fail open.unfinished() }
-
-  var events = List<Event>()
-  for index, mark in marks {
-    invariant events.size == index and tie?.pitch == held_before((old tie)?.pitch, events, index)
-
-    place = staff.place(mark.cell)
-    if index > 0 and marks[index - 1].cell.column == mark.cell.column {
-      fail place.problem("a voice can only have one note or rest in a column (see \"voices: 2\")")
-    }
-
-    var sounded = pitches[index], note: Note? = none
-    if tie.take() is some(open) { sounded = open.finish(mark, sounded) }
-    if sounded is some(pitch) and mark.head is some(head) {
-      if not pitch.is_in_range() { fail place.problem("{pitch.name()} is outside MIDI's range") }
-      if head.is_tied { tie = Tie { place, pitch } }
-      following = marks[index + 1..]
-      note = Note { pitch, is_tied: head.is_tied, is_beamed: is_beamed(staff, mark, following) }
-    }
-
-    events.push(Event { value: mark.value, note, tuplet: mark.tuplet_in(voice) })
-  }
-
-  events
-}
-
-// Of two voices, both have a rest that's on the middle line.
-fn is_in_voice(staff: Staff, mark: Mark, voice: Int, voices: Voices) -> Bool {
-  if voices == 1 { return true }
-  if mark.direction is some(direction) { return direction.voice == voice }
-  if mark.head is none { return true }
-  fail staff.place(mark.cell).problem("put a ':' above this whole note for voice 1, or below for 2")
-}
-
-// Of two voices, the first has what points up and the second what points down.
-spec fn belongs(mark: Mark, voice: Int, voices: Int) -> Bool {
-  voices == 1 or match mark.direction {
-    some(:up) => voice == 0
-    some(:down) => voice == 1
-    none => mark.head is none
-  }
-}
-
-spec fn count_in_voice(marks: [Mark], voice: Int, voices: Int) -> Int {
-  marks.count(mark => belongs(mark, voice, voices))
-}
-
-// Says that a voice has an event for each of its marks, in order, and no others.
-spec fn is_voice_of(
-  events: [Event],
-  marks: [Mark],
-  pitches: [Pitch?],
-  voice: Int,
-  voices: Int,
-  held: Pitch?,
-) -> Bool {
-  pitches.size == marks.size
-    and events.size == count_in_voice(marks, voice, voices)
-    and every index in 0..marks.size {
-      if belongs(marks[index], voice, voices) {
-        at = count_in_voice(marks[..index], voice, voices)
-        events.get(at) is some(event)
-          and is_event_of(event, marks[index], voice, pitches[index], held_before(held, events, at))
-      }
-    }
-}
-
-// `pitches` has what each of the bar's marks would sound with no ties.
-fn pick_voice(
-  staff: Staff,
-  marks: [Mark],
-  pitches: [Pitch?],
-  voice: Int,
-  voices: Voices,
-  edit tie: Tie?,
-) -> List<Event> {
-  proved require 0 <= voice < voices
-  proved require pitches.size == marks.size
-    and every index in 0..marks.size { suits(pitches[index], marks[index]) }
-
-  claim if succeeds {
-    is_voice_of(result, marks, pitches, voice, voices, (old tie)?.pitch)
-  }
-
-  claim if succeeds {
-    continues_ties((old tie)?.pitch, result) and tie?.pitch == held_after(result)
-  }
-
-  claim if succeeds {
-    every mark in marks { belongs(mark, 0, voices) or belongs(mark, 1, voices) }
-  }
-
-  var own_marks = List<Mark>(), own_pitches = List<Pitch?>()
-  for index, mark in marks {
-    invariant own_marks.size == own_pitches.size
-      and own_marks.size == count_in_voice(marks[..index], voice, voices)
-    invariant every done in 0..index {
-      if belongs(marks[done], voice, voices) {
-        at = count_in_voice(marks[..done], voice, voices)
-        0 <= at < own_marks.size
-          and own_marks[at] == marks[done]
-          and own_pitches[at] == pitches[done]
-      }
-    }
-
-    if not is_in_voice(staff, mark, voice, voices) { continue }
-    own_marks.push(mark)
-    own_pitches.push(pitches[index])
-  }
-
-  read_voice(staff, own_marks, own_pitches, voice, edit tie)
-}
 
 // Says that each note of one of two voices has the pitch that the timing gives it, or ends a tie.
 spec fn is_in_time(events: [Event], marks: [Mark], voice: Int, key: Key, held: Pitch?) -> Bool {
@@ -320,7 +132,7 @@ fn read_bar(staff: Staff, written: WrittenBar, settings: Settings, edit ties: [T
   held = ties.map(tie => tie?.pitch)
   var voices = List<List<Event>>()
   for voice, edit tie in ties {
-    voices.push(pick_voice(staff, written.marks, pitches, voice, settings.voices, edit tie))
+    voices.push(voice_from_bar(staff, written.marks, pitches, voice, settings.voices, edit tie))
   }
 
   // If the voices differ in length, the timing can't be trusted, and the bar will be flagged.
