@@ -1,92 +1,21 @@
-// Turns a text into a tune: groups the marks into bars and voices, and works out each note's pitch.
+// Turns a text into a tune, by taking each staff and then each bar through the steps of reading.
+// Each step has its own module. Their order here decides which of two faults is reported.
 import ./accidentals { pitches_in_bar }
 import ./brackets { read_brackets }
 import ./events { Tie }
 import ./lines { split_lines }
-import ./marks { Mark, read_marks }
-import ./pitch { Key, Pitch }
+import ./marks { read_marks }
 import ./problem { Place }
 import ./settings { Settings, read_settings }
 import ./staff { Staff, find_staves }
-import ./timing { first_mistimed, follows_timing, is_held_after, is_mistimed }
+import ./timing { check_timing, is_in_time }
 import ./tune {
   Bar, Event, Tune, are_well_formed, continues_ties, duration, held_after, held_after_bars,
-  held_before, total_ticks,
+  total_ticks,
 }
 import ./tuplets { add_tuplets }
-import ./voices { belongs, count_in_voice, is_voice_of, voice_from_bar }
+import ./voices { belongs, is_voice_of, voice_from_bar }
 import ./written_bars { WrittenBar, split_into_bars }
-
-// Says that each note of one of two voices has the pitch that the timing gives it, or ends a tie.
-spec fn is_in_time(events: [Event], marks: [Mark], voice: Int, key: Key, held: Pitch?) -> Bool {
-  every index in 0..marks.size {
-    at = count_in_voice(marks[..index], voice, 2)
-    if belongs(marks[index], voice, 2) and events.get(at)?.note is some(note) {
-      held_before(held, events, at) is not none or follows_timing(note.pitch, marks, index, key)
-    }
-  }
-}
-
-// A voice's marks and its events agree on whether a tie is open.
-proof fn ties_agree(
-  events: [Event],
-  marks: [Mark],
-  pitches: [Pitch?],
-  voice: Int,
-  held: Pitch?,
-  count: Int,
-) {
-  require 0 <= voice < 2, 0 <= count <= marks.size
-  require is_voice_of(events, marks, pitches, voice, 2, held)
-  require every mark in marks { belongs(mark, 0, 2) or belongs(mark, 1, 2) }
-
-  claim is_held_after(marks[..count], voice, held is not none)
-    == (held_before(held, events, count_in_voice(marks[..count], voice, 2)) is not none)
-
-  if count > 0 { ties_agree(events, marks, pitches, voice, held, count - 1) }
-}
-
-const mistimed =
-  "this note's pitch depends on whether accidentals go by the page or by the timing: "
-    + "line the voices up, or give the note its own accidental"
-
-// `voices` has the two that were read from `marks`, and `held` what each was tied on to before.
-fn check_timing(
-  staff: Staff,
-  marks: [Mark],
-  voices: [List<Event>],
-  held: [Pitch?],
-  settings: Settings,
-) {
-  spec untied = pitches_in_bar(marks, settings.clef, settings.key)
-  proved require voices.size == 2 and held.size == 2 and every voice in 0..2 {
-    is_voice_of(voices[voice], marks, untied, voice, 2, held[voice])
-  }
-
-  proved require every mark in marks { belongs(mark, 0, 2) or belongs(mark, 1, 2) }
-
-  claim fails
-    == any index in 0..marks.size { is_mistimed(marks, untied, index, held, settings.key) }
-  claim if succeeds {
-    every voice in 0..2 {
-      is_in_time(voices[voice], marks, voice, settings.key, held[voice])
-    }
-  }
-
-  if first_mistimed(marks, held, settings.clef, settings.key) is some(index) {
-    fail staff.place(marks[index].cell).problem(mistimed)
-  }
-
-  prove every voice in 0..2 {
-    every index in 0..marks.size {
-      is_held_after(marks[..index], voice, held[voice] is not none)
-        == (held_before(held[voice], voices[voice], count_in_voice(marks[..index], voice, 2))
-          is not none)
-    }
-  } by {
-    ties_agree(voices[voice], marks, untied, voice, held[voice], index)
-  }
-}
 
 // `ties` has each voice's open tie.
 fn read_bar(staff: Staff, written: WrittenBar, settings: Settings, edit ties: [Tie?]) -> Bar {

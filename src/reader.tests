@@ -1,6 +1,7 @@
 import random
 import ./comparison { expect_same_reading, music_of }
 import ./pictures { on_staff }
+import ./timing { mistimed }
 import ./typist { BarCount, type_tune }
 
 // Returns the pitches, with r for a rest and | between bars.

@@ -1,7 +1,12 @@
-// Takes a bar of two voices in order of time, which needn't be its order on the page.
+// Takes a bar of two voices in order of time, which needn't be its order on the page, and refuses
+// it if that would give a note another pitch.
 import ./accidentals { is_pitch_of_last, latest_sign, pitches_in_bar }
 import ./marks { Mark }
 import ./pitch { Alteration, Clef, Key, Pitch }
+import ./settings { Settings }
+import ./staff { Staff }
+import ./tune { Event, held_before }
+import ./voices { belongs, count_in_voice, is_voice_of }
 
 // How long a voice's marks really last. A rest on the middle line is in both voices.
 spec fn time_in_voice(marks: [Mark], voice: Int) -> Int {
@@ -32,7 +37,7 @@ spec fn can_reach(marks: [Mark], signed: Int, index: Int) -> Bool {
 
 // Says that `pitch` has the accidental that sounded last on the note's row, up to and including its
 // own, or else the key's.
-pub spec fn follows_timing(pitch: Pitch, marks: [Mark], index: Int, key: Key) -> Bool {
+spec fn follows_timing(pitch: Pitch, marks: [Mark], index: Int, key: Key) -> Bool {
   if every signed in 0..marks.size { not can_reach(marks, signed, index) } {
     return pitch.alteration == key.alteration_at(pitch.step)
   }
@@ -55,7 +60,7 @@ spec fn is_pitch_in_time(pitch: Pitch?, marks: [Mark], index: Int, clef: Clef, k
 }
 
 // Says that the page gives a note a pitch that the timing doesn't, and no tie overrules them.
-pub spec fn is_mistimed(
+spec fn is_mistimed(
   marks: [Mark],
   pitches: [Pitch?],
   index: Int,
@@ -68,7 +73,7 @@ pub spec fn is_mistimed(
 }
 
 // Says whether a voice is tied on after these marks. `was_held` is whether it was before them.
-pub spec fn is_held_after(marks: [Mark], voice: Int, was_held: Bool) -> Bool {
+spec fn is_held_after(marks: [Mark], voice: Int, was_held: Bool) -> Bool {
   last = marks.last() else return was_held
   if (last.direction?.voice else voice) == voice { return last.head?.is_tied else false }
   is_held_after(marks[..marks.size - 1], voice, was_held)
@@ -198,7 +203,7 @@ fn pitches_in_time(marks: [Mark], order: [Int], clef: Clef, key: Key) -> List<Pi
 
 // Returns the index of the first note that the page and the timing give different pitches. One that
 // ends a tie has its pitch from the tie either way.
-pub fn first_mistimed(marks: [Mark], held: [Pitch?], clef: Clef, key: Key) -> Int? {
+fn first_mistimed(marks: [Mark], held: [Pitch?], clef: Clef, key: Key) -> Int? {
   proved require held.size == 2
 
   spec untied = pitches_in_bar(marks, clef, key)
@@ -215,4 +220,75 @@ pub fn first_mistimed(marks: [Mark], held: [Pitch?], clef: Clef, key: Key) -> In
   }
 
   none
+}
+
+// Says that each note of one of two voices has the pitch that the timing gives it, or ends a tie.
+pub spec fn is_in_time(events: [Event], marks: [Mark], voice: Int, key: Key, held: Pitch?) -> Bool {
+  every index in 0..marks.size {
+    at = count_in_voice(marks[..index], voice, 2)
+    if belongs(marks[index], voice, 2) and events.get(at)?.note is some(note) {
+      held_before(held, events, at) is not none or follows_timing(note.pitch, marks, index, key)
+    }
+  }
+}
+
+// A voice's marks and its events agree on whether a tie is open.
+proof fn ties_agree(
+  events: [Event],
+  marks: [Mark],
+  pitches: [Pitch?],
+  voice: Int,
+  held: Pitch?,
+  count: Int,
+) {
+  require 0 <= voice < 2, 0 <= count <= marks.size
+  require is_voice_of(events, marks, pitches, voice, 2, held)
+  require every mark in marks { belongs(mark, 0, 2) or belongs(mark, 1, 2) }
+
+  claim is_held_after(marks[..count], voice, held is not none)
+    == (held_before(held, events, count_in_voice(marks[..count], voice, 2)) is not none)
+
+  if count > 0 { ties_agree(events, marks, pitches, voice, held, count - 1) }
+}
+
+pub const mistimed =
+  "this note's pitch depends on whether accidentals go by the page or by the timing: "
+    + "line the voices up, or give the note its own accidental"
+
+// `voices` has the two that were read from `marks`, and `held` what each was tied on to before.
+pub fn check_timing(
+  staff: Staff,
+  marks: [Mark],
+  voices: [List<Event>],
+  held: [Pitch?],
+  settings: Settings,
+) {
+  spec untied = pitches_in_bar(marks, settings.clef, settings.key)
+  proved require voices.size == 2 and held.size == 2 and every voice in 0..2 {
+    is_voice_of(voices[voice], marks, untied, voice, 2, held[voice])
+  }
+
+  proved require every mark in marks { belongs(mark, 0, 2) or belongs(mark, 1, 2) }
+
+  claim fails
+    == any index in 0..marks.size { is_mistimed(marks, untied, index, held, settings.key) }
+  claim if succeeds {
+    every voice in 0..2 {
+      is_in_time(voices[voice], marks, voice, settings.key, held[voice])
+    }
+  }
+
+  if first_mistimed(marks, held, settings.clef, settings.key) is some(index) {
+    fail staff.place(marks[index].cell).problem(mistimed)
+  }
+
+  prove every voice in 0..2 {
+    every index in 0..marks.size {
+      is_held_after(marks[..index], voice, held[voice] is not none)
+        == (held_before(held[voice], voices[voice], count_in_voice(marks[..index], voice, 2))
+          is not none)
+    }
+  } by {
+    ties_agree(voices[voice], marks, untied, voice, held[voice], index)
+  }
 }
