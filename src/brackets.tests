@@ -1,11 +1,11 @@
 import ./pictures { on_staff }
-import ./staff { find_staves }
+import ./staves { find_staves }
 
 // Returns each staff's brackets, as their sides, columns and numbers.
 fn brackets_in(text: Str) -> List<Text> {
   find_staves(text.lines(), 0).map(
-    staff => read_brackets(staff)
-      .map(found => "{found.side.name} {found.cell.column}-{found.right} {found.ratio.name()}")
+    found => read_brackets(found.staff, found.brackets)
+      .map(read => "{read.side.name} {read.cell.column}-{read.right} {read.ratio.name()}")
       .join(", ")
   )
 }

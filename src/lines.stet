@@ -17,3 +17,6 @@ pub fn split_lines(text: Str) -> List<Str> {
 }
 
 pub fn is_comment(line: Str) -> Bool { line.trim_start().starts_with("%") }
+
+// Returns the place where `lines[index]` begins.
+pub fn line_start(index: Int) -> Place { Place { line: index + 1, column: 1 } }

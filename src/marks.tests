@@ -1,8 +1,8 @@
 import ./pictures { on_staff }
 import ./rhythm { fraction }
-import ./staff { find_staves }
+import ./staves { find_staves }
 
-fn marks_in(text: Str) -> Marks { read_marks(find_staves(text.lines(), 0)[0]) }
+fn marks_in(text: Str) -> Marks { read_marks(find_staves(text.lines(), 0)[0].staff) }
 
 fn lengths_in(text: Str) -> Text {
   marks_in(text).marks.map(mark => fraction(mark.value.ticks())).join(" ")

@@ -3,11 +3,11 @@
 import ./accidentals { pitches_in_bar }
 import ./brackets { read_brackets }
 import ./events { Tie }
-import ./lines { split_lines }
+import ./lines { line_start, split_lines }
 import ./marks { read_marks }
-import ./problem { Place }
 import ./settings { Settings, read_settings }
-import ./staff { Staff, find_staves }
+import ./staff { Staff }
+import ./staves { FoundStaff, find_staves }
 import ./timing { check_timing, is_in_time }
 import ./tune {
   Bar, Event, Tune, are_well_formed, continues_ties, duration, held_after, held_after_bars,
@@ -82,14 +82,14 @@ pub fn read_tune(text: Str) -> Tune {
   lines = split_lines(text)
   (settings, first_row) = read_settings(lines)
   var bars = List<Bar>(), ties: List<Tie?> = List.filled(settings.voices, none)
-  for staff in find_staves(lines, first_row) {
+  for FoundStaff { staff, brackets: typed } in find_staves(lines, first_row) {
     invariant ties.size == settings.voices and are_well_formed(bars, settings.voices)
     invariant every voice in 0..settings.voices {
       ties[voice]?.pitch == held_after_bars(bars, voice)
     }
 
     // A mark that's typed inside a bracket is the bracket's fault, so brackets come first.
-    brackets = read_brackets(staff)
+    brackets = read_brackets(staff, typed)
     var found = read_marks(staff)
     add_tuplets(staff, brackets, edit found, settings.voices)
     for written in split_into_bars(staff, found) {
@@ -101,9 +101,7 @@ pub fn read_tune(text: Str) -> Tune {
     if tie is some(open) { fail open.unfinished() }
   }
 
-  if bars.is_empty() {
-    fail Place { line: first_row + 1, column: 1 }.problem("there are no bars")
-  }
+  if bars.is_empty() { fail line_start(first_row).problem("there are no bars") }
 
   Tune { settings, bars }
 }

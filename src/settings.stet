@@ -1,5 +1,5 @@
 // The lines above the first staff, such as "clef: bass".
-import ./lines { is_comment }
+import ./lines { is_comment, line_start }
 import ./pitch { Clef, Key }
 import ./problem { Place, Problem }
 import ./rhythm { Count, Meter, Pickup, fraction, parse_count, parse_divisor, ticks_per_whole }
@@ -64,7 +64,7 @@ pub fn read_settings(lines: [Str]) -> (Settings, Int) {
   var settings = Settings {}, seen = Map<Field, Place>()
   for index, line in lines[..first_row] {
     if not is_setting(line) { continue }
-    place = Place { line: index + 1, column: 1 }
+    place = line_start(index)
     (name, some(value)) = line.cut(':') else panic("a setting has a colon")
     field = Field.from_name(name)
       else fail place.problem("a setting is one of {Field.all.map(known => known.name).join(", ")}")

@@ -1,9 +1,12 @@
+import ./staff { Cell }
+import ./top_lines { five_lines }
+
 const bare = "---\n\n---\n\n---\n\n---\n\n---\n"
 
 // Returns the positions of the heads on each staff.
 fn heads_in(text: Str) -> List<List<Int>> {
   find_staves(text.lines(), 0)
-    .map(staff => staff.unread(symbol => symbol == 'O').map(cell => cell.position))
+    .map(found => found.staff.unread(symbol => symbol == 'O').map(cell => cell.position))
 }
 
 fn problem_in(text: Str) -> Text {
@@ -50,9 +53,9 @@ test "rows between two staves are divided at the widest gap" {
 }
 
 test "a cell knows its place in the file" {
-  staves = find_staves("key: G\n{bare}\n  O\n{bare}".lines(), 1)
-  expect staves[1].at(Cell { position: 9, column: 2 }) == 'O'
-  expect staves[1].place(Cell { position: 9, column: 2 }) == Place { line: 12, column: 3 }
+  staff = find_staves("key: G\n{bare}\n  O\n{bare}".lines(), 1)[1].staff
+  expect staff.at(Cell { position: 9, column: 2 }) == 'O'
+  expect staff.place(Cell { position: 9, column: 2 }) == Place { line: 12, column: 3 }
 }
 
 test "a staff with the wrong rows is refused" {
