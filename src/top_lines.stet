@@ -20,27 +20,54 @@ fn check_five_lines(lines: [Str], top: Int) {
     fits = if offset % 2 == 0 { is_line(row) } else { is_space(row) }
     if fits { continue }
     place = line_start(top + offset)
-    fail if is_line_under_bracket(row) {
-      misplaced_bracket(place)
-    } else {
-      place.problem(five_lines)
-    }
+    if is_line_under_bracket(row) { fail misplaced_bracket(place) }
+    fail place.problem(five_lines)
   }
 }
 
-// A bracket may begin at the margin above a staff, even on a ledger line. So it takes two of these
-// three signs to show that it's over a top line, and no valid text has either of the last two.
+const lines_per_staff = 5
+
+// Says that the lines on every other row below `lines[index]` are one short of a staff. Staves that
+// are one row apart make a single run of lines, so any whole staves in it don't count.
+fn is_above_four_lines(lines: [Str], index: Int) -> Bool {
+  var count = 0, next = index + 2
+  while lines.get(next) is some(row) and is_line(row) {
+    count += 1
+    next += 2
+  }
+
+  // If another bracket hides the line after these, that's the one that they lack.
+  count % lines_per_staff == lines_per_staff - 1
+    and not is_line_under_bracket(lines.get(next) else "")
+}
+
+// Says that the next row is a space of a staff that opens with a bar line.
+fn is_above_bar_line(lines: [Str], index: Int) -> Bool {
+  lines.get(index + 1) is some(row) and row.starts_with("|") and not row.has('-')
+}
+
+// Tells a bracket that's typed over the start of a top line from one that's at the margin above a
+// staff. No one sign is enough. Dashes beyond it may be a ledger line, which is allowed. Four lines
+// below it may be a staff that lacks one, and a '|' may be a stray, and those have another message.
 fn hides_top_line(lines: [Str], index: Int) -> Bool {
   if not lines[index].starts_with("[") { return false }
-  var end = index + 2
-  while lines.get(end) is some(row) and is_line(row) { end += 2 }
+  shows_dashes = is_line_under_bracket(lines[index])
+  has_bar_line = is_above_bar_line(lines, index)
 
-  // Staves that are one row apart make a single run of lines, and another bracket may hide its
-  // last.
-  lines_below = (end - index) / 2 - 1
-  lacks_a_line = lines_below % 5 == 4 and not is_line_under_bracket(lines.get(end) else "")
-  is_above_space = lines.get(index + 1) is some(row) and row.starts_with("|") and not row.has('-')
-  [is_line_under_bracket(lines[index]), lacks_a_line, is_above_space].count(sign => sign) >= 2
+  //   [3]-----|   The bar line shows that these dashes are a top line,
+  //   |       |   even if the lines below can't be counted
+  //   [3]-----|   because another bracket hides one.
+  if shows_dashes and has_bar_line { return true }
+
+  //   [3]------   With no bar line at the margin,
+  //               the dashes are only a top line
+  //   ---------   if four more lines follow.
+  if shows_dashes { return is_above_four_lines(lines, index) }
+
+  //   [---3---]   With no dashes left to see,
+  //   |       |   it takes both the bar line
+  //   |-------|   and four more lines.
+  has_bar_line and is_above_four_lines(lines, index)
 }
 
 // Returns the index of each staff's top line in `lines[first_row..]`.
