@@ -1,6 +1,7 @@
 // Reads the notes, rests and bar lines that are drawn on one staff, without working out any pitch.
 import ./pitch { Alteration }
 import ./rhythm { Dots, RealTicks, Shape, Tuplet, Value }
+import ./settings { Voices }
 import ./staff { Cell, Staff, middle_line, top_line }
 import ./stems { Direction, Stem, is_filled_head, is_head, read_stems }
 
@@ -15,6 +16,11 @@ pub data Mark {
   direction: Direction?,
   head: Head?,
   tuplets: [Tuplet?; 2] = [none, none],
+}
+
+// Of two voices, a mark that points neither way is in both.
+pub fn Mark.is_in_voice(self, voice: Int, voices: Voices) -> Bool {
+  voices == 1 or (@direction?.voice else voice) == voice
 }
 
 pub fn Mark.tuplet_in(self, voice: Int) -> Tuplet? {

@@ -104,9 +104,9 @@ fn cues_in_bar(marks: [Mark], held: [Pitch?]) -> List<Cue> {
         and next[voice].ends_tie == is_held_after(marks[..index], voice, held[voice] is not none)
     }
 
-    cues.push(next[mark.direction?.voice else 0])
+    cues.push(next[if mark.is_in_voice(0, voices: 2) { 0 } else { 1 }])
     for voice, edit cue in next {
-      if (mark.direction?.voice else voice) != voice { continue }
+      if not mark.is_in_voice(voice, voices: 2) { continue }
       cue = Cue { start: cue.start + mark.ticks_in(voice), ends_tie: mark.head?.is_tied else false }
     }
   }

@@ -83,7 +83,7 @@ fn cover(edit marks: [Mark], bracket: Bracket, voices: Voices) -> Bool {
       }
     }
 
-    if voices == 2 and (marks[index].direction else bracket.side) != bracket.side { continue }
+    if not marks[index].is_in_voice(voice_of(bracket, voices), voices) { continue }
     marks[index].tuplets[voice_of(bracket, voices)] = Tuplet { ratio: bracket.ratio, is_last }
     is_last = false
   }

@@ -6,12 +6,12 @@ import ./settings { Voices }
 import ./staff { Staff }
 import ./tune { Event, continues_ties, held_after, held_before }
 
-// Of two voices, both have a rest that's on the middle line.
-fn is_in_voice(staff: Staff, mark: Mark, voice: Int, voices: Voices) -> Bool {
-  if voices == 1 { return true }
-  if mark.direction is some(direction) { return direction.voice == voice }
-  if mark.head is none { return true }
-  fail staff.place(mark.cell).problem("put a ':' above this whole note for voice 1, or below for 2")
+// A rest on the middle line is in both of two voices, but a note has to show which it's in.
+fn check_shows_voice(staff: Staff, mark: Mark, voices: Voices) {
+  if voices == 2 and mark.direction is none and mark.head is not none {
+    fail staff.place(mark.cell)
+      .problem("put a ':' above this whole note for voice 1, or below for 2")
+  }
 }
 
 // Of two voices, the first has what points up and the second what points down.
@@ -86,7 +86,8 @@ pub fn voice_from_bar(
       }
     }
 
-    if not is_in_voice(staff, mark, voice, voices) { continue }
+    check_shows_voice(staff, mark, voices)
+    if not mark.is_in_voice(voice, voices) { continue }
     own_marks.push(mark)
     own_pitches.push(pitches[index])
   }
