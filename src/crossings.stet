@@ -17,7 +17,7 @@ fn is_tied_after(tune: Tune, count: Int, voice: Int) -> Bool {
 
   claim result == (held_after_bars(tune.bars[..count], voice) is not none)
 
-  count > 0 and tune.bars[count - 1].voices[voice].last()?.note?.is_tied == true
+  count > 0 and tune.bars[count - 1].voices[voice].last() is some(last) and last.is_tied()
 }
 
 spec fn crosses(tune: Tune, passage: Passage, crossing: Crossing) -> Bool {
@@ -68,7 +68,7 @@ fn Crossing.is_listed(self, tune: Tune, passage: Passage) -> Bool {
   if @way == :inward { return false }
   is_held_throughout = is_tied_after(tune, passage.first - 1, @voice)
     and tune.bars[passage.first - 1..passage.last].all(
-      bar => bar.voices[@voice].all(event => event.note?.is_tied == true)
+      bar => bar.voices[@voice].all(event => event.is_tied())
     )
   not is_held_throughout
 }

@@ -143,7 +143,7 @@ fn draw_staff(bars: [BarLayout], voices: Voices, is_last: Bool) -> Text {
   notes = glyphs.filter(glyph => glyph.event.note is not none)
   for group in beam_groups(notes, voices) { draw_stems(edit canvas, group, glyphs, voices) }
   for note in notes {
-    if note.event.note?.is_tied == true { extend_tie(edit canvas, note) }
+    if note.event.is_tied() { extend_tie(edit canvas, note) }
   }
 
   for note in notes { draw_ledger_lines(edit canvas, note) }

@@ -22,9 +22,9 @@ pub fn Glyph.flags(self) -> Int { @event.value.shape.flags }
 pub fn Glyph.symbol(self) -> Text {
   value = @event.value
   dots = ".".repeat(value.dots)
-  note = @event.note else return "r{value.shape.denominator}{dots}"
+  if @event.note is none { return "r{value.shape.denominator}{dots}" }
   head = if value.shape is :whole | :half { "O" } else { "@" }
-  "{head}{dots}{if note.is_tied { "~" } else { "" }}"
+  "{head}{dots}{if @event.is_tied() { "~" } else { "" }}"
 }
 
 table sign_for(alteration: Alteration) -> Str {
@@ -53,7 +53,7 @@ fn in_time_order(bar: Bar, settings: Settings, edit open_ties: [Bool]) -> List<T
         ends_tie: open_ties[voice],
       })
 
-      open_ties[voice] = event.note?.is_tied else false
+      open_ties[voice] = event.is_tied()
       start += event.ticks()
     }
   }

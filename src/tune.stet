@@ -11,6 +11,9 @@ pub data Note { pitch: Pitch, is_tied: Bool = false, is_beamed: Bool = false }
 // A note, or a rest if it has none.
 pub data Event { value: Value, note: Note?, tuplet: Tuplet? = none }
 
+// Says that it's a note that's tied on to the next.
+pub fn Event.is_tied(self) -> Bool { @note?.is_tied else false }
+
 pub fn Event.ticks(self) -> RealTicks {
   // N of them in a tuplet of N:M last exactly as long as M that are in none.
   claim if @tuplet is some(tuplet) {
