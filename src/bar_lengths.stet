@@ -1,24 +1,16 @@
 // Finds the bars whose notes and rests don't add up to the time signature.
 import ./problem { Problem }
 import ./rhythm { fraction }
-import ./tune {
-  Bar, Event, Tune, events_of, is_lone_whole_rest, is_silent, length_of_bar, time_taken,
-  total_ticks,
-}
+import ./tune { Bar, Event, Tune, events_of, is_lone_whole_rest, length_of_bar, time_taken }
 
 // Both are indexes.
 pub data WrongBar { bar: Int, voice: Int }
 
-// A pickup shortens the first bar. The last may then leave that much out, unless a voice fills it.
-// A silent voice goes along with the other.
+// A bar can't be short in one voice if the other fills it.
 fn allowed_ticks(tune: Tune, bar: Int) -> List<Int> {
-  full = tune.settings.time.ticks()
-  pickup = tune.settings.pickup?.ticks() else return [full]
-  if bar == 0 { return [pickup] }
-  is_filled =
-    tune.bars[bar].voices.any(events => not is_silent(events) and total_ticks(events) == full)
-  if bar < tune.bars.size - 1 or is_filled { return [full] }
-  [full, full - pickup]
+  due = tune.due_ticks(bar)
+  short = due.short else return [due.usual]
+  if tune.bars[bar].has_voice_lasting(due.usual) { [due.usual] } else { [due.usual, short] }
 }
 
 // As in printed music, one voice may be left out of a bar that the other has.

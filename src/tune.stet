@@ -93,8 +93,24 @@ pub spec fn time_taken(tune: Tune, bar: Int, events: [Event]) -> Int {
 }
 
 // As in printed music, this marks a silent bar in any time.
-pub fn is_silent(events: [Event]) -> Bool {
+fn is_silent(events: [Event]) -> Bool {
   events == [Event { value: Value { shape: :whole }, note: none, tuplet: none }]
+}
+
+// How long a bar should last. One that has a `short` length may last that long instead.
+pub data DueTicks { usual: Int, short: Int? = none }
+
+// A pickup shortens the first bar, and the last may then leave that much out.
+pub fn Tune.due_ticks(self, bar: Int) -> DueTicks {
+  full = @settings.time.ticks()
+  pickup = @settings.pickup?.ticks() else return DueTicks { usual: full }
+  if bar == 0 { return DueTicks { usual: pickup } }
+  DueTicks { usual: full, short: if bar == @bars.size - 1 { full - pickup } else { none } }
+}
+
+// A silent voice doesn't count, since it goes along with the other.
+pub fn Bar.has_voice_lasting(self, ticks: Int) -> Bool {
+  @voices.any(events => not is_silent(events) and total_ticks(events) == ticks)
 }
 
 // `events` is one of the bar's voices.
@@ -102,12 +118,8 @@ pub fn Tune.voice_ticks(self, bar: Int, events: [Event]) -> Int {
   claim result == time_taken(self, bar, events)
 
   if not is_silent(events) { return total_ticks(events) }
-  full = @settings.time.ticks()
-  pickup = @settings.pickup?.ticks() else return full
-  if bar == 0 { return pickup }
-  ends_short = bar == @bars.size - 1
-    and @bars[bar].voices.any(other => not is_silent(other) and total_ticks(other) == full - pickup)
-  if ends_short { full - pickup } else { full }
+  due = @due_ticks(bar)
+  if due.short is some(short) and @bars[bar].has_voice_lasting(short) { short } else { due.usual }
 }
 
 spec fn longest(lengths: [Int]) -> Int {
