@@ -124,11 +124,6 @@ pub fn Pickup.ticks(self) -> Int {
 
 pub fn Pickup.name(self) -> Text { "{@above}/{@below}" }
 
-pub fn Pickup.from_name(name: Str) -> Pickup? {
-  (above, some(below)) = name.cut('/') else return none
-  Pickup { above: try parse_count(above), below: try parse_divisor(below) }
-}
-
 pub fn parse_count(digits: Str) -> Count? { Count.of(try digits.parse_digits(10)) }
 
 // `tempo` is in quarter notes a minute. Long silent bars can take the answer beyond an Int.

@@ -32,27 +32,41 @@ pub fn is_setting(line: Str) -> Bool {
   value is not none and name.size > 1 and name.bytes.all(byte => byte.is_letter())
 }
 
-// Returns none if `value` doesn't suit the field.
-fn Settings.with_field(self, field: Field, value: Str) -> Settings? {
-  // U+FFFD stands for bytes that weren't UTF-8, so they couldn't be written out again.
-  if value.is_empty() or value.contains("\u{fffd}") { return none }
-  match field {
-    :title => Settings { ..self, title: value }
-    :clef => Settings { ..self, clef: try Clef.from_name(value) }
-    :key => Settings { ..self, key: try Key.from_name(value) }
-    :time => Settings { ..self, time: try Meter.from_name(value) }
-    :pickup => Settings { ..self, pickup: try Pickup.from_name(value) }
-    :tempo => Settings { ..self, tempo: try parse_count(value) }
-    :voices => Settings { ..self, voices: try Voices.of(try parse_count(value)) }
-  }
-}
-
 fn Field.misfit(self, place: Place) -> Problem { place.problem("{@name} has to be {@expected}") }
 
-// Says that a fraction ends in a number, of any size, that a pickup can't have there.
-fn has_wrong_lower_number(fraction: Str) -> Bool {
-  digits = fraction.cut('/').1 else return false
-  digits.size > 0 and digits.bytes.all(byte => byte.is_digit()) and parse_divisor(digits) is none
+// U+FFFD stands for bytes that weren't UTF-8, so they couldn't be written out again.
+fn parse_title(value: Str) -> Text? {
+  if value.is_empty() or value.contains("\u{fffd}") { none } else { value }
+}
+
+fn parse_voices(value: Str) -> Voices? { Voices.of(try parse_count(value)) }
+
+fn is_number(text: Str) -> Bool {
+  not text.is_empty() and text.bytes.all(byte => byte.is_digit())
+}
+
+// A wrong lower number, of any size, is reported whatever else is wrong.
+fn read_pickup(value: Str, place: Place) -> Pickup {
+  (upper, some(lower)) = value.cut('/') else fail Field.pickup.misfit(place)
+  if not is_number(lower) { fail Field.pickup.misfit(place) }
+  below = parse_divisor(lower) else fail place.problem(
+    "pickup's lower number has to divide {ticks_per_whole}, as in 1/8 or 1/12"
+  )
+
+  above = parse_count(upper) else fail Field.pickup.misfit(place)
+  Pickup { above, below }
+}
+
+fn Settings.set(edit self, field: Field, value: Str, place: Place) {
+  match field {
+    :title => @title = parse_title(value) else fail field.misfit(place)
+    :clef => @clef = Clef.from_name(value) else fail field.misfit(place)
+    :key => @key = Key.from_name(value) else fail field.misfit(place)
+    :time => @time = Meter.from_name(value) else fail field.misfit(place)
+    :pickup => @pickup = read_pickup(value, place)
+    :tempo => @tempo = parse_count(value) else fail field.misfit(place)
+    :voices => @voices = parse_voices(value) else fail field.misfit(place)
+  }
 }
 
 // Returns the settings, and the index of the first line of music.
@@ -71,11 +85,7 @@ pub fn read_settings(lines: [Str]) -> (Settings, Int) {
 
     if seen.has(field) { fail place.problem("{name} is set twice") }
     seen[field] = place
-    if field == :pickup and has_wrong_lower_number(value.trim()) {
-      fail place.problem("pickup's lower number has to divide {ticks_per_whole}, as in 1/8 or 1/12")
-    }
-
-    settings = settings.with_field(field, value.trim()) else fail field.misfit(place)
+    settings.set(field, value.trim(), place)
   }
 
   if settings.pickup is some(pickup) and pickup.ticks() >= settings.time.ticks() {
