@@ -1,5 +1,5 @@
 // Finds the bars whose notes and rests don't add up to the time signature.
-import ./problem { Problem }
+import ./problem { Notice }
 import ./rhythm { fraction }
 import ./tune { Bar, Event, Tune, events_of, is_lone_whole_rest, length_of_bar, time_taken }
 
@@ -83,8 +83,8 @@ pub fn wrong_bars(tune: Tune) -> List<WrongBar> {
   wrong
 }
 
-pub fn WrongBar.problem(self, tune: Tune) -> Problem {
+pub fn WrongBar.flag(self, tune: Tune) -> Notice {
   length = fraction(tune.voice_ticks(@bar, tune.bars[@bar].voices[@voice]))
   allowed = allowed_ticks(tune, @bar).map(ticks => fraction(ticks)).join(" or ")
-  tune.problem_in(@bar, @voice, "lasts {length}, but should last {allowed}")
+  tune.notice_about(@bar, @voice, "lasts {length}, but should last {allowed}")
 }

@@ -5,7 +5,7 @@ import ./theory { fraction_of, whole }
 
 fn flagged(settings: Str, rows: [Str]) -> List<Text> {
   tune = read_tune("{settings}\n{on_staff(rows)}")
-  wrong_bars(tune).map(wrong => wrong.problem(tune).describe())
+  wrong_bars(tune).map(wrong => wrong.flag(tune).describe())
 }
 
 test "short, long and empty bars are flagged" {

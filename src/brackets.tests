@@ -11,7 +11,7 @@ fn brackets_in(text: Str) -> List<Text> {
 }
 
 fn problem_in(text: Str) -> Text {
-  _ = brackets_in(text) catch problem { return problem.describe() }
+  _ = brackets_in(text) catch problem { return problem.reason.describe() }
   "no problem"
 }
 

@@ -1,6 +1,6 @@
 // Finds the ties that cross an end of a passage, and says what becomes of their sounds.
 import ./passage { Passage }
-import ./problem { Problem }
+import ./problem { Notice }
 import ./tune { Tune, are_well_formed, events_of, held_after_bars }
 
 table Way | words: Str {
@@ -77,7 +77,7 @@ fn Crossing.is_listed(self, tune: Tune, passage: Passage) -> Bool {
 pub type Form = list | drawing
 
 // Returns a line about each tie that crosses an end of the passage, at the bar that's inside it.
-pub fn tie_notices(tune: Tune, passage: Passage, form: Form) -> List<Problem> {
+pub fn tie_notices(tune: Tune, passage: Passage, form: Form) -> List<Notice> {
   crossings(tune, passage).map(crossing => {
     fate: Str = match form {
       :drawing => "cut"
@@ -87,6 +87,6 @@ pub fn tie_notices(tune: Tune, passage: Passage, form: Form) -> List<Problem> {
 
     bar = if crossing.way == :inward { passage.first } else { passage.last }
     message = "has a tie {crossing.way.words} the passage: its sound is {fate}"
-    tune.problem_in(bar - 1, crossing.voice, message)
+    tune.notice_about(bar - 1, crossing.voice, message)
   })
 }

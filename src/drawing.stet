@@ -178,7 +178,10 @@ pub fn draw(tune: Tune) -> Text {
   claim every index in 0..tune.bars.size { shown.bars[index].voices == tune.bars[index].voices }
 
   text = draw_staves(tune)
-  drawn = read_tune(text) catch problem { panic("the drawing can't be read: {problem.describe()}") }
+  drawn = read_tune(text) catch problem {
+    panic("the drawing can't be read: {problem.reason.describe()}")
+  }
+
   if not drawn.is_same_music(tune) { panic("the drawing doesn't show the tune") }
   text
 }

@@ -7,7 +7,7 @@ import ./crossings { tie_notices }
 import ./drawing { draw }
 import ./passage { Passage, PastTheEnd }
 import ./pitch { Key }
-import ./problem { Problem }
+import ./problem { Notice, Problem }
 import ./reader { read_tune }
 import ./sounds { note_list }
 import ./transpose { Mismatch, Semitones, transpose, transpose_passage }
@@ -48,7 +48,7 @@ fn read_input(file: cli.FileOrDash?) -> Text {
 }
 
 // A command's output, and what has to be said of it on standard error.
-data Answer { output: Text, notices: List<Problem> = [] }
+data Answer { output: Text, notices: List<Notice> = [] }
 
 fn Listing.answer(self, tune: Tune) -> Answer {
   output = note_list(tune, @bars)
@@ -62,8 +62,18 @@ fn Move.answer(self, tune: Tune) -> Answer {
   Answer { output, notices: tie_notices(tune, passage, :drawing) }
 }
 
+// Gives up, for a reason that has no place in the text.
 fn report(exit_code: u8, message: Str) -> u8 {
-  io.report(exit_code, "{system.unquoted_line(message)}")
+  io.report(exit_code, system.unquoted_line("staves: {message}"))
+}
+
+fn tell(file_name: Str, notice: Notice) {
+  Log.line(system.unquoted_line("{file_name}:{notice.describe()}"))
+}
+
+fn refuse(file_name: Str, problem: Problem) -> u8 {
+  tell(file_name, problem.reason)
+  refused
 }
 
 // Bars of the wrong length don't stop the output, since a test tune may have them on purpose.
@@ -72,30 +82,24 @@ fn run(
   answer_for: fn(Tune) -> Answer fails Problem | Mismatch | PastTheEnd,
 ) -> u8 {
   name: Str = file?.file()?.text() else "<stdin>"
-  text = read_input(file) catch e { return report(refused, "staves: {e}") }
-  tune = read_tune(text) catch Problem(problem) {
-    return report(refused, "{name}:{problem.describe()}")
-  }
-
+  text = read_input(file) catch e { return report(refused, "{e}") }
+  tune = read_tune(text) catch problem { return refuse(name, problem) }
   answer = answer_for(tune) catch e {
     return match e {
-      Problem(problem) => report(refused, "{name}:{problem.describe()}")
-      Mismatch(mismatch) => report(refused, "staves: {mismatch.message}")
-      PastTheEnd(past) => report(refused, "staves: {past.message()}")
+      Problem(problem) => refuse(name, problem)
+      Mismatch(mismatch) => report(refused, mismatch.message)
+      PastTheEnd(past) => report(refused, past.message())
     }
   }
 
   io.with_stdout(add => add(answer.output)) catch e {
-    return report(output_lost, "staves: the output is incomplete: {e}")
+    return report(output_lost, "the output is incomplete: {e}")
   }
 
-  var exit_code: u8 = 0
-  for notice in answer.notices { _ = report(exit_code, "{name}:{notice.describe()}") }
-  for wrong in wrong_bars(tune) {
-    exit_code = report(has_wrong_bars, "{name}:{wrong.problem(tune).describe()}")
-  }
-
-  exit_code
+  for notice in answer.notices { tell(name, notice) }
+  flagged = wrong_bars(tune)
+  for wrong in flagged { tell(name, wrong.flag(tune)) }
+  if flagged.is_empty() { 0 } else { has_wrong_bars }
 }
 
 fn main() -> u8 {

@@ -9,7 +9,7 @@ fn lengths_in(text: Str) -> Text {
 }
 
 fn problem_in(rows: [Str]) -> Text {
-  _ = marks_in(on_staff(rows)) catch problem { return problem.describe() }
+  _ = marks_in(on_staff(rows)) catch problem { return problem.reason.describe() }
   "no problem"
 }
 

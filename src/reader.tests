@@ -12,7 +12,7 @@ fn pitches_in(text: Str, voice: Int = 0) -> Text {
 }
 
 fn problem_in(text: Str) -> Text {
-  _ = read_tune(text) catch problem { return problem.describe() }
+  _ = read_tune(text) catch problem { return problem.reason.describe() }
   "no problem"
 }
 

@@ -1,5 +1,5 @@
 fn problem_in(text: Str) -> Text {
-  _ = read_settings(text.lines()) catch problem { return problem.describe() }
+  _ = read_settings(text.lines()) catch problem { return problem.reason.describe() }
   "no problem"
 }
 

@@ -10,7 +10,7 @@ fn heads_in(text: Str) -> List<List<Int>> {
 }
 
 fn problem_in(text: Str) -> Text {
-  _ = heads_in(text) catch problem { return problem.describe() }
+  _ = heads_in(text) catch problem { return problem.reason.describe() }
   "no problem"
 }
 

@@ -1,6 +1,6 @@
 // A tune as music, with nothing left of how it was laid out.
 import ./pitch { Pitch }
-import ./problem { Place, Problem }
+import ./problem { Notice, Place }
 import ./rhythm { RealTicks, Tuplet, Value }
 import ./settings { Settings }
 
@@ -149,7 +149,7 @@ pub fn Tune.is_same_music(self, other: Tune) -> Bool {
 }
 
 // Says something of one voice in one bar, which are both indexes.
-pub fn Tune.problem_in(self, bar: Int, voice: Int, message: Str) -> Problem {
+pub fn Tune.notice_about(self, bar: Int, voice: Int, message: Str) -> Notice {
   whose = if @settings.voices > 1 { ", voice {voice + 1}" } else { "" }
-  @bars[bar].place.problem("bar {bar + 1}{whose} {message}")
+  Notice { place: @bars[bar].place, message: "bar {bar + 1}{whose} {message}" }
 }

@@ -21,7 +21,7 @@ fn lengths_in(text: Str, voice: Int = 0) -> Text {
 }
 
 fn problem_in(text: Str) -> Text {
-  _ = read_tune(text) catch problem { return problem.describe() }
+  _ = read_tune(text) catch problem { return problem.reason.describe() }
   "no problem"
 }
 
