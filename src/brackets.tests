@@ -1,4 +1,5 @@
-import ./pictures { on_staff }
+import ./helpers { refusal_of }
+import ./pictures { bare, on_staff }
 import ./staves { find_staves }
 
 // Returns each staff's brackets, as their sides, columns and numbers.
@@ -10,13 +11,6 @@ fn brackets_in(text: Str) -> List<Text> {
   )
 }
 
-fn problem_in(text: Str) -> Text {
-  _ = brackets_in(text) catch problem { return problem.reason.describe() }
-  "no problem"
-}
-
-const bare = "-----------\n\n-----------\n\n-----------\n\n-----------\n\n-----------\n"
-
 test "a bracket may have any dashes or spaces, on a line's row or a space's" {
   gap = "\n".repeat(each(0..3))
   expect brackets_in("[---3---]  [  5  ][-5:3-]\n{gap}{bare}{gap} [6:4] [ - 2--]\n")
@@ -26,15 +20,15 @@ test "a bracket may have any dashes or spaces, on a line's row or a space's" {
 test "a bracket's row belongs to a staff as a note's does" {
   expect brackets_in("{bare}\n [3]\n\n\n{bare}") == ["down 1-3 3", ""]
   expect brackets_in("{bare}\n\n [3]\n\n{bare}") == ["", "up 1-3 3"]
-  expect problem_in("{bare}\n [3]\n\n{bare}").starts_with("13:1: can't tell where this staff")
-  expect problem_in(" [3]\n% A triplet\n{bare}").starts_with("2:1: a comment can't be among")
+  expect refusal_of("{bare}\n [3]\n\n{bare}").starts_with("13:1: can't tell where this staff")
+  expect refusal_of(" [3]\n% A triplet\n{bare}").starts_with("2:1: a comment can't be among")
   expect brackets_in("% [3\n{bare}") == [""]
 }
 
 // Expects the same message on the rows of a ledger line and of a space.
 fn expect_refused(bracket: Str, message: Str) {
   for gap in ["", "\n"] {
-    expect problem_in(" [3] {bracket}\n{gap}{bare}") == "1:6: {message}"
+    expect refusal_of(" [3] {bracket}\n{gap}{bare}") == "1:6: {message}"
   }
 }
 
@@ -64,7 +58,7 @@ test "a bracket can't be on a row from the top line to the bottom one" {
   var rows: List<Str> = List.filled(9, "        ")
   row = each(0..9)
   rows[row] = each("[--3--] ", "[  3  ] ", "[--3--  ")
-  expect problem_in(on_staff(rows)) == "{row + 1}:3: {misplaced}"
+  expect refusal_of(on_staff(rows)) == "{row + 1}:3: {misplaced}"
 }
 
 // Returns three staves, with or without a bar line at the margin, and `gap` blank lines after each.
@@ -90,7 +84,7 @@ test "a bracket that's typed over any part of any staff is refused at its '['" {
         var lines = three_staves(has_bar_line, gap)
         index = staff * (9 + gap) + row
         type_over(edit lines[index], column, bracket)
-        expect problem_in(lines.join("\n")) == "{index + 1}:{column + 1}: {misplaced}"
+        expect refusal_of(lines.join("\n")) == "{index + 1}:{column + 1}: {misplaced}"
       }
     }
   }
@@ -101,7 +95,7 @@ test "a bracket may hide all of the top line, or be one of several that hide the
   (index, bracket) = each((0, "[----3-----]"), (4, "[3]"), (10, "[3]"), (14, "[3]"))
   type_over(edit lines[0], 0, "[-3-]")
   type_over(edit lines[index], 0, bracket)
-  expect problem_in(lines.join("\n")) == "1:1: {misplaced}"
+  expect refusal_of(lines.join("\n")) == "1:1: {misplaced}"
 }
 
 test "a bracket at the margin is accepted above or below any staff, even on a ledger line" {
@@ -117,13 +111,13 @@ test "a bracket at the margin is accepted above or below any staff, even on a le
 
 test "a bracket at the margin isn't blamed for a line that's missing, or that another hides" {
   rows = three_staves(each(true, false), 1)[..8].join("\n")
-  expect problem_in("[-3-]-----\n\n{rows}\n[-3-]-----") == "11:1: {misplaced}"
-  expect problem_in("[-3-]\n\n{rows}").starts_with("3:1: a staff is five lines")
-  expect problem_in("{rows}\n[-3-]").starts_with("9:1: a staff is five lines")
+  expect refusal_of("[-3-]-----\n\n{rows}\n[-3-]-----") == "11:1: {misplaced}"
+  expect refusal_of("[-3-]\n\n{rows}").starts_with("3:1: a staff is five lines")
+  expect refusal_of("{rows}\n[-3-]").starts_with("9:1: a staff is five lines")
 }
 
 test "a dash outside a bracket is still a ledger line" {
-  expect problem_in(" -[-3-]\n{bare}") == "1:2: this ledger line is on a space's row"
-  expect problem_in(" [-3-]-\n{bare}") == "1:7: this ledger line is on a space's row"
+  expect refusal_of(" -[-3-]\n{bare}") == "1:2: this ledger line is on a space's row"
+  expect refusal_of(" [-3-]-\n{bare}") == "1:7: this ledger line is on a space's row"
   expect brackets_in(" -[-3-]-\n\n{bare}") == ["up 2-6 3"]
 }

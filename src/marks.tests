@@ -1,3 +1,4 @@
+import ./helpers { refusal_of }
 import ./pictures { on_staff }
 import ./rhythm { fraction }
 import ./staves { find_staves }
@@ -6,11 +7,6 @@ fn marks_in(text: Str) -> Marks { read_marks(find_staves(text.lines(), 0)[0].sta
 
 fn lengths_in(text: Str) -> Text {
   marks_in(text).marks.map(mark => fraction(mark.value.ticks())).join(" ")
-}
-
-fn problem_in(rows: [Str]) -> Text {
-  _ = marks_in(on_staff(rows)) catch problem { return problem.reason.describe() }
-  "no problem"
 }
 
 test "heads, stems and dots give lengths" {
@@ -48,11 +44,12 @@ test "a beam may be drawn over the ends of its stems" {
 }
 
 test "a flag or a beam that can't be read is refused" {
-  expect problem_in(["|=== |", "@    @"]) == "1:6: this beam doesn't reach a stem"
-  expect problem_in(["| ===|", "@    @"]) == "1:5: this beam doesn't reach a stem"
-  expect problem_in(["=====", "", "|   |", "@   @"]) == "1:3: this '=' isn't attached to a stem"
-  expect problem_in(["|=|", "O @"]) == "2:3: a hollow head can't have a flag or a beam"
-  expect problem_in(["@ ", "|/", "|/", "|/", "|/", "|/"]).contains("more than four flags")
+  expect refusal_of(on_staff(["|=== |", "@    @"])) == "1:6: this beam doesn't reach a stem"
+  expect refusal_of(on_staff(["| ===|", "@    @"])) == "1:5: this beam doesn't reach a stem"
+  expect refusal_of(on_staff(["=====", "", "|   |", "@   @"]))
+    == "1:3: this '=' isn't attached to a stem"
+  expect refusal_of(on_staff(["|=|", "O @"])) == "2:3: a hollow head can't have a flag or a beam"
+  expect refusal_of(on_staff(["@ ", "|/", "|/", "|/", "|/", "|/"])).contains("more than four flags")
 }
 
 test "a stem that crosses the whole staff isn't a bar line" {
@@ -62,13 +59,14 @@ test "a stem that crosses the whole staff isn't a bar line" {
 }
 
 test "a mark that can't be read is refused" {
-  expect problem_in(["@"]) == "1:3: a filled head needs a stem"
-  expect problem_in(["@", "|", "@"]) == "3:3: two heads can't share a stem"
-  expect problem_in(["O..."]) == "1:4: there can't be more than two dots"
-  expect problem_in(["O ."]) == "1:5: this '.' doesn't follow a head or a rest"
-  expect problem_in(["# O"]) == "1:3: this '#' isn't just left of a head"
-  expect problem_in([each("#bO", "bbbO", "nnO")]) == "1:3: an accidental is #, b, n, ##, x or bb"
-  expect problem_in(["", "Q"]) == "2:3: this 'Q' means nothing here"
-  expect problem_in(["|", "|", "|"]).starts_with("1:3: this '|' isn't part of a stem")
-  expect problem_in([each("r", "r3", "r128")]).starts_with("1:3: a rest is r1, r2")
+  expect refusal_of(on_staff(["@"])) == "1:3: a filled head needs a stem"
+  expect refusal_of(on_staff(["@", "|", "@"])) == "3:3: two heads can't share a stem"
+  expect refusal_of(on_staff(["O..."])) == "1:4: there can't be more than two dots"
+  expect refusal_of(on_staff(["O ."])) == "1:5: this '.' doesn't follow a head or a rest"
+  expect refusal_of(on_staff(["# O"])) == "1:3: this '#' isn't just left of a head"
+  expect refusal_of(on_staff([each("#bO", "bbbO", "nnO")]))
+    == "1:3: an accidental is #, b, n, ##, x or bb"
+  expect refusal_of(on_staff(["", "Q"])) == "2:3: this 'Q' means nothing here"
+  expect refusal_of(on_staff(["|", "|", "|"])).starts_with("1:3: this '|' isn't part of a stem")
+  expect refusal_of(on_staff([each("r", "r3", "r128")])).starts_with("1:3: a rest is r1, r2")
 }

@@ -1,5 +1,8 @@
 // Helps tests to write a small staff without typing all of its lines.
 
+// Five lines, with no bar lines and nothing on them.
+pub const bare = "-----------\n\n-----------\n\n-----------\n\n-----------\n\n-----------\n"
+
 // Draws `rows` over a blank staff, with the first of them on the top line, or `above` rows over it.
 // A '!' in the first row stands for a whole bar line. The rows begin in column 3.
 pub fn on_staff(rows: [Str], above: Int = 0) -> Text {

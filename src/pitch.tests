@@ -1,4 +1,4 @@
-fn key_named(name: Str) -> Key { Key.from_name(name) else panic("there's no key {name}") }
+import ./helpers { key_named }
 
 fn names_at(clef: Clef, key: Key, positions: [Int]) -> Text {
   positions

@@ -1,5 +1,6 @@
 import random
 import ./comparison { expect_same_reading, music_of }
+import ./helpers { refusal_of }
 import ./pictures { on_staff }
 import ./timing { mistimed }
 import ./typist { BarCount, type_tune }
@@ -9,11 +10,6 @@ fn pitches_in(text: Str, voice: Int = 0) -> Text {
   read_tune(text).bars
     .map(bar => bar.voices[voice].map(event => event.note?.pitch.name() else "r").join(" "))
     .join(" | ")
-}
-
-fn problem_in(text: Str) -> Text {
-  _ = read_tune(text) catch problem { return problem.reason.describe() }
-  "no problem"
 }
 
 test "the row, the clef and the key give the pitch" {
@@ -60,22 +56,22 @@ test "a note that's nearer to the next staff is read on that one" {
 test "an indented staff's lines are ledger lines" {
   indented = on_staff(["  O"]).lines().map(line => " {line}").join("\n")
   expect pitches_in("{on_staff(["O"])}\n{indented}") == "F5 C4"
-  expect problem_in(indented).starts_with("1:1: there's no staff")
+  expect refusal_of(indented).starts_with("1:1: there's no staff")
 }
 
 test "a lone CR doesn't end a line" {
   staff = on_staff(["O"])
   expect pitches_in("% In G\r\nkey: G\r\n{staff}") == "F#5"
-  expect problem_in("% In G\rkey: G\n{staff}").starts_with("1:7: this CR")
-  expect problem_in("\u{feff}title: É♯𝄞\r \rkey: G\n{staff}").starts_with("1:11: this CR")
-  expect problem_in("key: G\n{staff}".replace("\n", "\r")).starts_with("1:7: this CR")
+  expect refusal_of("% In G\rkey: G\n{staff}").starts_with("1:7: this CR")
+  expect refusal_of("\u{feff}title: É♯𝄞\r \rkey: G\n{staff}").starts_with("1:11: this CR")
+  expect refusal_of("key: G\n{staff}".replace("\n", "\r")).starts_with("1:7: this CR")
 }
 
 test "a CR that only has white space after it hides nothing, and is taken as a tab would be" {
   end = "\r{each("\r", " ", "\t\r ")}\n"
   staff = on_staff(["O"])
   expect pitches_in("title: A{end}% B{end}{end}key: G{end}{staff}% C\r\u{a0}\n\r") == "F#5"
-  expect problem_in("{staff.trim_end()}{end}").starts_with("9:6: a staff can't hold a tab")
+  expect refusal_of("{staff.trim_end()}{end}").starts_with("9:6: a staff can't hold a tab")
 }
 
 fn text_of(symbols: [Char]) -> Text { symbols.map(symbol => "{symbol}").join("") }
@@ -94,7 +90,7 @@ test "a CR is refused at its own place, on any line, just if it has something to
     (before, after) = (text_of(symbols[..at]), text_of(symbols[at..]))
     var damaged = lines.map(kept => "{kept}")
     damaged[index] = "{before}\r{after}"
-    problem = problem_in(damaged.join("\n"))
+    problem = refusal_of(damaged.join("\n"))
     if after.is_blank() {
       expect not problem.contains("CR")
     } else {
@@ -107,7 +103,7 @@ test "a beam joins neighboring notes, over any rests" {
   tune = read_tune(on_staff(["|=|======|  |=  |=|", "@ @  r8  @  @   @ @"]))
   expect tune.bars[0].voices[0].map(event => event.note?.is_beamed else false)
     == [true, true, false, false, false, true, false]
-  expect problem_in(on_staff(["|===|", "| O |", "@   @"]))
+  expect refusal_of(on_staff(["|===|", "| O |", "@   @"]))
     == "3:3: a beam has to lead to the next note of its voice and bar"
 }
 
@@ -119,10 +115,10 @@ test "a tie takes an accidental into the next bar for one note only" {
 
 test "a tie has to end on the same pitch" {
   rows: List<Str> = each(["O~"], ["O~ r1 O"], ["O~   ", "   O"], ["O~ !  ! O"])
-  expect problem_in(on_staff(rows)).starts_with("1:3: the next thing in this note's voice")
-  expect problem_in(on_staff(["O~ #O"])).starts_with("1:3: this note is tied to one whose")
-  expect problem_in(on_staff(["O~ ~O"])).starts_with("1:6: this '~' isn't part of a tie")
-  expect problem_in(on_staff(["O ~O"])).starts_with("1:5: this '~' isn't part of a tie")
+  expect refusal_of(on_staff(rows)).starts_with("1:3: the next thing in this note's voice")
+  expect refusal_of(on_staff(["O~ #O"])).starts_with("1:3: this note is tied to one whose")
+  expect refusal_of(on_staff(["O~ ~O"])).starts_with("1:6: this '~' isn't part of a tie")
+  expect refusal_of(on_staff(["O ~O"])).starts_with("1:5: this '~' isn't part of a tie")
 }
 
 fn two_voices_in(rows: [Str]) -> (Text, Text) {
@@ -138,8 +134,8 @@ test "stems separate two voices, even if they cross or share a head" {
 test "a colon gives a whole note its voice, and its row gives a rest one" {
   expect two_voices_in([":  r2        ", "O", "O", ":", "      r4", "         r1"])
     == ("E5 r r", "D5 r r")
-  expect problem_in("voices: 2\n{on_staff(["O"])}").starts_with("2:3: put a ':' above this")
-  expect problem_in(on_staff(["O", ":", "O"])) == "2:3: two heads can't share a colon"
+  expect refusal_of("voices: 2\n{on_staff(["O"])}").starts_with("2:3: put a ':' above this")
+  expect refusal_of(on_staff(["O", ":", "O"])) == "2:3: two heads can't share a colon"
 }
 
 test "an accidental reaches the other voice, but not a note that's tied" {
@@ -155,7 +151,7 @@ test "a tie that's typed on past the other voice's head ties that voice too" {
 
 // Returns where a duet is refused for its timing, or else whatever is said of it.
 fn mistimed_in(rows: [Str]) -> Text {
-  problem_in("voices: 2\n{on_staff(rows)}").trim_suffix(": {mistimed}")
+  refusal_of("voices: 2\n{on_staff(rows)}").trim_suffix(": {mistimed}")
 }
 
 test "notes that start together take accidentals from left to right" {
@@ -187,12 +183,12 @@ test "a rest that's in both voices takes its real time in each" {
   // rest in one voice, and a longer rest at the end makes up for that.
   early = on_staff(["        |  r2", "    #O  O", "     |", "", "r2.", "", "           r4"])
   late = on_staff(["        |  r4", "    #O  O", "     |", "", "r2.", "", "           r2"])
-  expect problem_in("voices: 2\n  [3]\n{early}") == "4:11: {mistimed}"
-  expect problem_in("voices: 2\n{late}  [3]") == "no problem"
+  expect refusal_of("voices: 2\n  [3]\n{early}") == "4:11: {mistimed}"
+  expect refusal_of("voices: 2\n{late}  [3]") == "no problem"
 }
 
 test "a beam can't join the two voices" {
-  expect problem_in("voices: 2\n{on_staff(["    @", "    |", "|===|", "|", "@"])}")
+  expect refusal_of("voices: 2\n{on_staff(["    @", "    |", "|===|", "|", "@"])}")
     == "6:3: a beam has to lead to the next note of its voice and bar"
 }
 
@@ -203,7 +199,7 @@ test "a beam can't end on the other voice's stem, even in the column of its own 
       [`     @ `, `|====|`, `|`, `|    |\`, `|    |`, `|    @`, `@`],
     )
   )
-  expect problem_in("voices: 2\n{staff}")
+  expect refusal_of("voices: 2\n{staff}")
     == "8:3: a beam has to lead to the next note of its voice and bar"
 }
 
@@ -214,7 +210,7 @@ test "a beam over the ends of stems joins them even if they're side by side" {
 }
 
 test "a beam can't touch the other voice's stem in the next column" {
-  expect problem_in("voices: 2\n{on_staff(["     @", "     |", "=====|", "|   |", "@   @"])}")
+  expect refusal_of("voices: 2\n{on_staff(["     @", "     |", "=====|", "|   |", "@   @"])}")
     == "6:7: a beam has to lead to the next note of its voice and bar"
 }
 
@@ -250,7 +246,7 @@ test "however notes are spaced, a beam joins them all, or is refused for joining
   text = "voices: {voices}\n{under_one_beam(notes)}"
   _ = expect_same_reading(text)
   if voices == 2 and notes.any(note => note.is_up != first.is_up) {
-    expect problem_in(text).ends_with("a beam has to lead to the next note of its voice and bar")
+    expect refusal_of(text).ends_with("a beam has to lead to the next note of its voice and bar")
   } else {
     events = read_tune(text).bars[0].voices.flat_map(events => events)
     expect events.map(event => (event.value.shape.denominator, event.note?.is_beamed else false))
@@ -264,12 +260,12 @@ test "a lone voice's beam may join a stem that goes up to one that goes down" {
 }
 
 test "notes that can't be placed are refused" {
-  expect problem_in(on_staff([" "])) == "1:1: there are no bars"
-  expect problem_in(on_staff(["O", "", "O"])).starts_with("3:3: a voice can only have one note")
-  expect problem_in(on_staff(["!", "O"], above: 3))
+  expect refusal_of(on_staff([" "])) == "1:1: there are no bars"
+  expect refusal_of(on_staff(["O", "", "O"])).starts_with("3:3: a voice can only have one note")
+  expect refusal_of(on_staff(["!", "O"], above: 3))
     .starts_with("2:3: this is in a bar line's column")
   expect pitches_in(on_staff(["O"], above: 29)) == "G9"
-  expect problem_in(on_staff(["O"], above: 30)) == "1:3: A9 is outside MIDI's range"
+  expect refusal_of(on_staff(["O"], above: 30)) == "1:3: A9 is outside MIDI's range"
 }
 
 // Has one of each kind of mark.
@@ -351,7 +347,7 @@ test "a mark that stands alone is refused at its own place, or at the bracket th
   blamed = if is_inside { bracket else column } else { column }
   for symbol in "@*|=/\\.~:#bnxr4Q\t♯[{if is_inside { "" } else { "]" }}".chars {
     lines[index] = "{line[..column]}{symbol}{line[column + 1..]}"
-    expect problem_in(lines.join("\n")).starts_with("{index + 1}:{blamed + 1}: ")
+    expect refusal_of(lines.join("\n")).starts_with("{index + 1}:{blamed + 1}: ")
   }
 }
 
@@ -361,7 +357,7 @@ test "a draft is refused at the first note whose pitch depends on lining up" (
 ) {
   typed = type_tune(seed, bars, is_crowded: true)
   if typed.mistimed is some(place) {
-    expect problem_in(typed.draft).starts_with("{place}: this note's pitch depends on whether")
+    expect refusal_of(typed.draft).starts_with("{place}: this note's pitch depends on whether")
   }
 
   _ = expect_same_reading(typed.draft)

@@ -1,7 +1,5 @@
-fn problem_in(text: Str) -> Text {
-  _ = read_settings(text.lines()) catch problem { return problem.reason.describe() }
-  "no problem"
-}
+import ./helpers { refusal_of }
+import ./pictures { on_staff }
 
 test "every setting has a default" {
   (settings, first_row) = read_settings(["|----|"])
@@ -24,18 +22,22 @@ test "settings are read up to the music" {
 }
 
 test "a bad setting is refused" {
-  expect problem_in("clef: soprano") == "1:1: clef has to be treble, alto, tenor or bass"
-  expect problem_in("key: C\nkey: D") == "2:1: key is set twice"
-  expect problem_in("voices: 3") == "1:1: voices has to be 1 or 2"
-  expect problem_in("pickup: 3/4\ntime: 6/8").starts_with("1:1: pickup has to be a length")
-  expect problem_in("title:") == "1:1: title has to be some text, in UTF-8"
-  expect problem_in("tempo: 0").starts_with("1:1: tempo has to be a whole number")
-  expect problem_in("\nspeed: 3").starts_with("2:1: a setting is one of title, clef, key")
+  expect refusal_of("clef: soprano") == "1:1: clef has to be treble, alto, tenor or bass"
+  expect refusal_of("key: C\nkey: D") == "2:1: key is set twice"
+  expect refusal_of("voices: 3") == "1:1: voices has to be 1 or 2"
+  expect refusal_of("pickup: 3/4\ntime: 6/8").starts_with("1:1: pickup has to be a length")
+  expect refusal_of("title:") == "1:1: title has to be some text, in UTF-8"
+  expect refusal_of("tempo: 0").starts_with("1:1: tempo has to be a whole number")
+  expect refusal_of("\nspeed: 3").starts_with("2:1: a setting is one of title, clef, key")
 }
 
 test "settings are written as they're read" {
   text = "title: A\nclef: alto\nkey: F# minor\ntime: 6/8\npickup: 1/8\ntempo: 80\nvoices: 2\n"
   expect read_settings(text.lines()).0.text() == text
+}
+
+fn is_accepted(settings: Str) -> Bool {
+  refusal_of("{settings}\n{on_staff(["O"])}") == "no problem"
 }
 
 const odd_pickup = "1:1: pickup's lower number has to divide 645120, as in 1/8 or 1/12"
@@ -47,20 +49,20 @@ test "a pickup's lower number is any that divides 645120, and a time signature's
       if 645120 % below == 0 {
         expect read_settings(text.lines()).0.text().contains("\npickup: 2/{below}\n")
       } else {
-        expect problem_in(text) == odd_pickup
+        expect refusal_of(text) == odd_pickup
       }
 
-      expect (problem_in("time: 3/{below}") == "no problem") == [1, 2, 4, 8, 16, 32, 64].has(below)
+      expect is_accepted("time: 3/{below}") == [1, 2, 4, 8, 16, 32, 64].has(below)
     }
   }
 
-  expect problem_in("pickup: {each("1/0", "2/22", "12/11", "1/99999999999999999999")}")
+  expect refusal_of("pickup: {each("1/0", "2/22", "12/11", "1/99999999999999999999")}")
     == odd_pickup
 }
 
 test "a pickup is a fraction above 0 and shorter than a bar, of at most a billion parts" {
-  expect problem_in("pickup: 645119/645120") == "no problem"
-  expect problem_in("pickup: 1000000000/645120\ntime: 2000/1") == "no problem"
+  expect is_accepted("pickup: 645119/645120")
+  expect is_accepted("pickup: 1000000000/645120\ntime: 2000/1")
   for text in [
     "0/12",
     "12/12",
@@ -73,6 +75,6 @@ test "a pickup is a fraction above 0 and shorter than a bar, of at most a billio
     "1/12/2",
     "1000000001/645120\ntime: 2000/1",
   ] {
-    expect problem_in("pickup: {text}").starts_with("1:1: pickup has to be a length")
+    expect refusal_of("pickup: {text}").starts_with("1:1: pickup has to be a length")
   }
 }

@@ -1,17 +1,12 @@
+import ./helpers { refusal_of }
+import ./pictures { bare }
 import ./staff { Cell }
 import ./top_lines { five_lines }
-
-const bare = "---\n\n---\n\n---\n\n---\n\n---\n"
 
 // Returns the positions of the heads on each staff.
 fn heads_in(text: Str) -> List<List<Int>> {
   find_staves(text.lines(), 0)
     .map(found => found.staff.unread(symbol => symbol == 'O').map(cell => cell.position))
-}
-
-fn problem_in(text: Str) -> Text {
-  _ = heads_in(text) catch problem { return problem.reason.describe() }
-  "no problem"
 }
 
 test "rows above and below the lines continue the positions" {
@@ -22,10 +17,10 @@ test "rows above and below the lines continue the positions" {
 const misplaced = "a comment can't be among a staff's rows: put it above or below them"
 
 test "a comment among a staff's rows is refused" {
-  expect problem_in("  O\n% G5 or A5?\n{bare}") == "2:1: {misplaced}"
-  expect problem_in("{bare}% C4 or D4?\n -O-\n") == "10:1: {misplaced}"
-  expect problem_in("---\n  %O\n---\n\n---\n\n---\n\n---\n") == "2:1: {misplaced}"
-  expect problem_in("{bare}\n%\n%\n O\n\n\n{bare}") == "11:1: {misplaced}"
+  expect refusal_of("  O\n% G5 or A5?\n{bare}") == "2:1: {misplaced}"
+  expect refusal_of("{bare}% C4 or D4?\n -O-\n") == "10:1: {misplaced}"
+  expect refusal_of("---\n  %O\n---\n\n---\n\n---\n\n---\n") == "2:1: {misplaced}"
+  expect refusal_of("{bare}\n%\n%\n O\n\n\n{bare}") == "11:1: {misplaced}"
 }
 
 test "a comment may be above, between or below the staves" {
@@ -48,8 +43,8 @@ test "adding comments never moves a head" {
 test "rows between two staves are divided at the widest gap" {
   expect heads_in("{bare}\n -O-\n\n\n O\n{bare}") == [[-2], [9]]
   expect heads_in("{bare} O\n\n\n -O-\n\n{bare}") == [[-1], [10]]
-  expect problem_in("{bare}\n -O-\n\n{bare}").starts_with("13:1: can't tell where this staff")
-  expect problem_in("{bare}{bare}").starts_with("10:1: can't tell where this staff")
+  expect refusal_of("{bare}\n -O-\n\n{bare}").starts_with("13:1: can't tell where this staff")
+  expect refusal_of("{bare}{bare}").starts_with("10:1: can't tell where this staff")
 }
 
 test "a cell knows its place in the file" {
@@ -59,12 +54,12 @@ test "a cell knows its place in the file" {
 }
 
 test "a staff with the wrong rows is refused" {
-  expect problem_in("") == "1:1: there's no staff: {five_lines}"
-  expect problem_in("---\n---\n---\n---\n---\n") == "2:1: {five_lines}"
-  expect problem_in("---\n\n---\n\n---\n\n---\n") == "1:1: {five_lines}"
-  expect problem_in("---\n\n\n{bare}") == "3:1: {five_lines}"
-  expect problem_in("{bare}\n---\n") == "11:1: {five_lines}"
-  expect problem_in("{bare} -O-\n") == "10:2: this ledger line is on a space's row"
-  expect problem_in("{bare}key: G\n") == "10:1: settings go above the first staff"
-  expect problem_in("{bare} {each("\t", "♯")}O\n").starts_with("10:2: a staff can't hold a tab")
+  expect refusal_of("") == "1:1: there's no staff: {five_lines}"
+  expect refusal_of("---\n---\n---\n---\n---\n") == "2:1: {five_lines}"
+  expect refusal_of("---\n\n---\n\n---\n\n---\n") == "1:1: {five_lines}"
+  expect refusal_of("---\n\n\n{bare}") == "3:1: {five_lines}"
+  expect refusal_of("{bare}\n---\n") == "11:1: {five_lines}"
+  expect refusal_of("{bare} -O-\n") == "10:2: this ledger line is on a space's row"
+  expect refusal_of("{bare}key: G\n") == "10:1: settings go above the first staff"
+  expect refusal_of("{bare} {each("\t", "♯")}O\n").starts_with("10:2: a staff can't hold a tab")
 }

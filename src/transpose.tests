@@ -1,10 +1,9 @@
 import ./drawing { draw }
+import ./helpers { key_named }
 import ./pictures { on_staff }
 import ./reader { read_tune }
 import ./samples { Sample }
 import ./sounds { sounds_of }
-
-fn key_named(name: Str) -> Key { Key.from_name(name) else panic("there's no key {name}") }
 
 // Returns the pitches of a bar in C major, after it has been moved.
 fn moved(row: Str, semitones: Semitones, key: Str) -> Text {

@@ -1,3 +1,4 @@
+import ./helpers { refusal_of }
 import ./pictures { on_staff }
 import ./reader { read_tune }
 import ./rhythm { fraction }
@@ -18,11 +19,6 @@ fn lengths_in(text: Str, voice: Int = 0) -> Text {
         .join(" ")
     )
     .join(" | ")
-}
-
-fn problem_in(text: Str) -> Text {
-  _ = read_tune(text) catch problem { return problem.reason.describe() }
-  "no problem"
 }
 
 test "a bracket covers the heads and rests from its '[' to its ']'" {
@@ -52,21 +48,21 @@ test "a head or a rest that's in both voices is judged in each separately" {
 test "the colon of a ratio isn't a whole note's" {
   text = between("[5:3]", ["  O  "])
   expect lengths_in(text) == "3/5]"
-  expect problem_in("voices: 2\n{text}").starts_with("3:5: put a ':' above this whole note")
+  expect refusal_of("voices: 2\n{text}").starts_with("3:5: put a ':' above this whole note")
 }
 
 test "a bracket can't span a bar line's column, even with one of its ends" {
   column = each(2, 3, 4, 5, 6)
-  expect problem_in(between("{" ".repeat(column)}[-3-]", ["O O O ! O O O"]))
+  expect refusal_of(between("{" ".repeat(column)}[-3-]", ["O O O ! O O O"]))
     == "1:{column + 3}: a bracket can't span a bar line's column"
   expect lengths_in(between(" [-3-] [-3-]", ["O O O ! O O O"])) == "1 2/3 2/3] | 2/3 2/3] 1"
 }
 
 test "a bracket has to cover something of its own voice" {
-  expect problem_in(between(" [3]", ["r16 O"])) == "1:4: this bracket covers no note or rest"
-  expect problem_in("voices: 2\n{between("", ["r2 "], "[3]")}")
+  expect refusal_of(between(" [3]", ["r16 O"])) == "1:4: this bracket covers no note or rest"
+  expect refusal_of("voices: 2\n{between("", ["r2 "], "[3]")}")
     == "12:3: this bracket covers no note or rest of voice 2"
-  expect problem_in("{on_staff(["O"])}\n{between("[3]", ["   "])}")
+  expect refusal_of("{on_staff(["O"])}\n{between("[3]", ["   "])}")
     == "11:3: this bracket covers no note or rest"
 }
 
@@ -74,18 +70,18 @@ const shared_column = "two brackets of one voice can't share a column, so tuplet
 
 test "of two brackets that share a column, the one that begins later or lower is refused" {
   rows: List<Str> = ["O O O O O O"]
-  expect problem_in(between("[---3---]", rows, "  [5]")) == "11:5: {shared_column}"
-  expect problem_in(between("    [5]", rows, "[-3-]")) == "1:7: {shared_column}"
-  expect problem_in(between("[3]", rows, "[-5-]")) == "11:3: {shared_column}"
-  expect problem_in("voices: 2\n  [-3-]\n{between("[5]", ["r2 r2"])}") == "3:3: {shared_column}"
+  expect refusal_of(between("[---3---]", rows, "  [5]")) == "11:5: {shared_column}"
+  expect refusal_of(between("    [5]", rows, "[-3-]")) == "1:7: {shared_column}"
+  expect refusal_of(between("[3]", rows, "[-5-]")) == "11:3: {shared_column}"
+  expect refusal_of("voices: 2\n  [-3-]\n{between("[5]", ["r2 r2"])}") == "3:3: {shared_column}"
 }
 
 test "a stray ']' or number is refused at its own place" {
-  expect problem_in(between("[3] ]", ["O"])) == "1:7: this ']' means nothing here"
-  expect problem_in(between("[3]3", ["O"])) == "1:6: this '3' means nothing here"
+  expect refusal_of(between("[3] ]", ["O"])) == "1:7: this ']' means nothing here"
+  expect refusal_of(between("[3]3", ["O"])) == "1:6: this '3' means nothing here"
 }
 
 test "a stem that runs through a bracket is refused at the bracket" {
-  expect problem_in("   |\n{between("[|3]", [" |", " @"])}")
+  expect refusal_of("   |\n{between("[|3]", [" |", " @"])}")
     .starts_with("2:3: a bracket can only hold one number")
 }
