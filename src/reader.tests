@@ -1,103 +1,9 @@
 import random
 import ./comparison { expect_same_reading, music_of }
-import ./helpers { refusal_of }
+import ./helpers { pitches_in, refusal_of, two_voices_in }
 import ./pictures { on_staff }
 import ./timing { mistimed }
 import ./typist { BarCount, type_tune }
-
-// Returns the pitches, with r for a rest and | between bars.
-fn pitches_in(text: Str, voice: Int = 0) -> Text {
-  read_tune(text).bars
-    .map(bar => bar.voices[voice].map(event => event.note?.pitch.name() else "r").join(" "))
-    .join(" | ")
-}
-
-test "the row, the clef and the key give the pitch" {
-  staff = on_staff(["O    !      ", "  O    r4", "", "", "          O"])
-  expect pitches_in(staff) == "F5 E5 | r B4"
-  expect pitches_in("key: G\n{staff}") == "F#5 E5 | r B4"
-  expect pitches_in("clef: bass\nkey: Eb\n{staff}") == "Ab3 G3 | r D3"
-}
-
-test "each accidental replaces the key's, and doesn't add to it" {
-  expect pitches_in("key: G\n{on_staff(["O #O nO bO bbO ##O xO"])}")
-    == "F#5 F#5 F5 Fb5 Fbb5 F##5 F##5"
-}
-
-test "an accidental holds until the bar ends" {
-  expect pitches_in(on_staff(["O #O r4 O ! O bO O nO O"])) == "F5 F#5 r F#5 | F5 Fb5 Fb5 F5 F5"
-  expect pitches_in("key: G\n{on_staff(["nO O ! O"])}") == "F5 F5 | F#5"
-  expect pitches_in("{on_staff(["#O"])}\n{on_staff(["O"])}") == "F#5 | F5"
-}
-
-test "an accidental doesn't reach another row, even an octave away" {
-  expect pitches_in(on_staff(["#O      O", "   O", "", "", "", "", "", "     O"]))
-    == "F#5 E5 F4 F#5"
-}
-
-test "bar lines and the ends of staves divide the bars" {
-  expect pitches_in(on_staff(["! O !! O !!"])) == "F5 | F5"
-  expect pitches_in(on_staff(["! O !  ! O"])) == "F5 |  | F5"
-  expect pitches_in("{on_staff(["O"])}\n{on_staff(["r1"])}") == "F5 | r"
-  expect read_tune(on_staff(["O ! O"])).bars.map(bar => bar.place.column) == [1, 5]
-}
-
-test "a blank staff isn't a bar, and nor is an empty stretch at either end of one" {
-  blank = on_staff([each("   ", "  !  ")])
-  expect pitches_in("{blank}\n{on_staff(["    ! O !    "])}\n{blank}") == "F5"
-}
-
-test "a note that's nearer to the next staff is read on that one" {
-  staff = on_staff(["O"])
-  expect pitches_in("{staff}\n     O\n\n\n{staff}") == "F5 C4 | F5"
-  expect pitches_in("{staff}\n\n     O\n\n{staff}") == "F5 | F5 A5"
-}
-
-test "an indented staff's lines are ledger lines" {
-  indented = on_staff(["  O"]).lines().map(line => " {line}").join("\n")
-  expect pitches_in("{on_staff(["O"])}\n{indented}") == "F5 C4"
-  expect refusal_of(indented).starts_with("1:1: there's no staff")
-}
-
-test "a lone CR doesn't end a line" {
-  staff = on_staff(["O"])
-  expect pitches_in("% In G\r\nkey: G\r\n{staff}") == "F#5"
-  expect refusal_of("% In G\rkey: G\n{staff}").starts_with("1:7: this CR")
-  expect refusal_of("\u{feff}title: É♯𝄞\r \rkey: G\n{staff}").starts_with("1:11: this CR")
-  expect refusal_of("key: G\n{staff}".replace("\n", "\r")).starts_with("1:7: this CR")
-}
-
-test "a CR that only has white space after it hides nothing, and is taken as a tab would be" {
-  end = "\r{each("\r", " ", "\t\r ")}\n"
-  staff = on_staff(["O"])
-  expect pitches_in("title: A{end}% B{end}{end}key: G{end}{staff}% C\r\u{a0}\n\r") == "F#5"
-  expect refusal_of("{staff.trim_end()}{end}").starts_with("9:6: a staff can't hold a tab")
-}
-
-fn text_of(symbols: [Char]) -> Text { symbols.map(symbol => "{symbol}").join("") }
-
-test "a CR is refused at its own place, on any line, just if it has something to hide" (
-  seed: u32,
-  bars: BarCount,
-  title: Text,
-) {
-  var rng = random.new(seed)
-  heading = "title: <{title.replace("\r", "").replace("\n", "")}>"
-  lines = "{heading}\n{type_tune(seed, bars).text}\n% Fin ♪".lines()
-  for index, line in lines {
-    symbols = line.char_list()
-    at = rng.below(symbols.size + 1)
-    (before, after) = (text_of(symbols[..at]), text_of(symbols[at..]))
-    var damaged = lines.map(kept => "{kept}")
-    damaged[index] = "{before}\r{after}"
-    problem = refusal_of(damaged.join("\n"))
-    if after.is_blank() {
-      expect not problem.contains("CR")
-    } else {
-      expect problem.starts_with("{index + 1}:{at + 1}: this CR")
-    }
-  }
-}
 
 test "a beam joins neighboring notes, over any rests" {
   tune = read_tune(on_staff(["|=|======|  |=  |=|", "@ @  r8  @  @   @ @"]))
@@ -121,11 +27,6 @@ test "a tie has to end on the same pitch" {
   expect refusal_of(on_staff(["O ~O"])).starts_with("1:5: this '~' isn't part of a tie")
 }
 
-fn two_voices_in(rows: [Str]) -> (Text, Text) {
-  text = "voices: 2\n{on_staff(rows)}"
-  (pitches_in(text, voice: 0), pitches_in(text, voice: 1))
-}
-
 test "stems separate two voices, even if they cross or share a head" {
   expect two_voices_in(["|  |     |", "@  |  @  |", "@  |  |  @", "|  @  |  |"])
     == ("E5 C5 D5", "D5 E5 D5")
@@ -136,11 +37,6 @@ test "a colon gives a whole note its voice, and its row gives a rest one" {
     == ("E5 r r", "D5 r r")
   expect refusal_of("voices: 2\n{on_staff(["O"])}").starts_with("2:3: put a ':' above this")
   expect refusal_of(on_staff(["O", ":", "O"])) == "2:3: two heads can't share a colon"
-}
-
-test "an accidental reaches the other voice, but not a note that's tied" {
-  expect two_voices_in([" |      ", "#@  @", "    |"]) == ("E#5", "E#5")
-  expect two_voices_in(["|      |  |", "@~ #@  @  @", "    |"]) == ("E5 E5 E#5", "E#5")
 }
 
 test "a tie that's typed on past the other voice's head ties that voice too" {

@@ -1,5 +1,5 @@
-import ./helpers { refusal_of }
-import ./pictures { bare }
+import ./helpers { pitches_in, refusal_of }
+import ./pictures { bare, on_staff }
 import ./staff { Cell }
 import ./top_lines { five_lines }
 
@@ -62,4 +62,16 @@ test "a staff with the wrong rows is refused" {
   expect refusal_of("{bare} -O-\n") == "10:2: this ledger line is on a space's row"
   expect refusal_of("{bare}key: G\n") == "10:1: settings go above the first staff"
   expect refusal_of("{bare} {each("\t", "♯")}O\n").starts_with("10:2: a staff can't hold a tab")
+}
+
+test "a note that's nearer to the next staff is read on that one" {
+  staff = on_staff(["O"])
+  expect pitches_in("{staff}\n     O\n\n\n{staff}") == "F5 C4 | F5"
+  expect pitches_in("{staff}\n\n     O\n\n{staff}") == "F5 | F5 A5"
+}
+
+test "an indented staff's lines are ledger lines" {
+  indented = on_staff(["  O"]).lines().map(line => " {line}").join("\n")
+  expect pitches_in("{on_staff(["O"])}\n{indented}") == "F5 C4"
+  expect refusal_of(indented).starts_with("1:1: there's no staff")
 }
