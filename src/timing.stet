@@ -251,7 +251,7 @@ proof fn ties_agree(
   if count > 0 { ties_agree(events, marks, pitches, voice, held, count - 1) }
 }
 
-pub const mistimed =
+const mistimed =
   "this note's pitch depends on whether accidentals go by the page or by the timing: "
     + "line the voices up, or give the note its own accidental"
 
