@@ -1,5 +1,5 @@
 #!/usr/bin/env python3
-# Types a long, dense tune for two voices, and runs it through each of the built program's commands.
+# Runs very large tunes of four kinds through the built program.
 import os
 import random
 import subprocess
@@ -79,70 +79,93 @@ def type_staff(bars, rng):
 
 
 def run(text, *arguments, exit_code=0):
+    """Returns the finished process, with its stdout and stderr."""
     command = [os.environ["PROGRAM"], *arguments]
-    done = subprocess.run(command, input=text, stdout=subprocess.PIPE, text=True)
-    assert done.returncode == exit_code
-    return done.stdout
+    done = subprocess.run(command, input=text, capture_output=True, text=True)
+    assert done.returncode == exit_code, done.stderr
+    return done
 
 
 def sounds_in(text, semitones, *options):
-    rows = [line.split("\t") for line in run(text, "notes", *options).splitlines()[1:]]
+    rows = [line.split("\t") for line in run(text, "notes", *options).stdout.splitlines()[1:]]
     return [(*row[:4], int(row[5]) + semitones, *row[6:]) for row in rows]
 
 
-# Half of the bars are on one very wide staff.
-rng = random.Random(1)
-staves = [type_staff(bars, rng) for bars in [BARS // 2] + [2] * (BARS // 4)]
-tune = "key: Eb\nvoices: 2\n" + ("\n" * 20).join(text for text, _ in staves)
+def staff_of(bars):
+    """Returns a staff that has each bar's text in the space for C5, and no closing bar line."""
+    lines = "".join("|" + "-" * len(bar) for bar in bars)
+    spaces = "".join("|" + " " * len(bar) for bar in bars)
+    marks = "".join("|" + bar for bar in bars)
+    return "\n".join([lines, spaces, lines, marks, lines, spaces, lines, spaces, lines])
 
-assert run(tune, "check") == ""
-expected = sounds_in(tune, 6)
-assert len(expected) == sum(sounds for _, sounds in staves)
-assert all(Fraction(sound[2]) // 1 == int(sound[1]) - 1 for sound in expected)
-moved = run(tune, "transpose", "--by", "6")
-assert sounds_in(moved, 0) == expected and moved.count("[") == tune.count("[")
 
-# Each bar lasts a whole note and holds its own ties, so a passage is the same rows, only earlier.
-first, last = BARS // 4, BARS - 1
-passage = [
-    (voice, int(bar), Fraction(start) - (first - 1), length, midi)
-    for voice, bar, start, length, midi, *_ in expected
-    if first <= int(bar) <= last
-]
-listed = sounds_in(tune, 6, "--bars", f"{first}-{last}")
-drawn = sounds_in(run(tune, "transpose", "--bars", f"{first}-{last}", "--by", "6"), 0)
-for rows, skipped in (listed, 0), (drawn, first - 1):
-    assert passage == [(row[0], int(row[1]) + skipped, Fraction(row[2]), *row[3:5]) for row in rows]
+def check_passage(duet, whole_moved):
+    """Each bar lasts a whole note and holds its own ties, so a passage's rows are only earlier."""
+    first, last = BARS // 4, BARS - 1
+    expected = [
+        (voice, int(bar), Fraction(start) - (first - 1), length, midi)
+        for voice, bar, start, length, midi, *_ in whole_moved
+        if first <= int(bar) <= last
+    ]
+    listed = sounds_in(duet, 6, "--bars", f"{first}-{last}")
+    drawn = sounds_in(run(duet, "transpose", "--bars", f"{first}-{last}", "--by", "6").stdout, 0)
+    for rows, skipped in (listed, 0), (drawn, first - 1):
+        found = [(row[0], int(row[1]) + skipped, Fraction(row[2]), *row[3:5]) for row in rows]
+        assert found == expected
 
-# Silent bars can be very long. The note after these is flagged, and starts later than 2^63 ms.
-SILENT = 10 * BARS
-cells = ["--", "  ", "--", "r1", "--", "  ", "--", "  ", "--"]
-rows = [f"|{cell}" * SILENT + f"|{cell.replace('r1', 'O')}" for cell in cells]
-tune = "time: 1000000000/1\ntempo: 1\n" + "\n".join(rows)
-moved = run(tune, "transpose", "--by", "2", exit_code=1)
-assert moved.count("r1") == SILENT
-for text, pitch in (tune, "C5\t72"), (moved, "D5\t74"):
-    assert run(text, "notes", exit_code=1).split("\t")[-2] == f"{SILENT * 240 * 10**9}.000"
-    alone = run(text, "notes", "--bars", str(SILENT + 1), exit_code=1)
-    assert alone.endswith(f"\n1\t{SILENT + 1}\t0\t1\t{pitch}\t0.000\t240.000\n")
 
-# One bar may hold any number of tuplets, and its last note is still on time.
-COUNT = 7 * BARS
-rows = [" " + "[7] " * COUNT] + [f"|{cell * 2 * COUNT}".replace("r1r1", " O  ") for cell in cells]
-tune = f"time: {4 * BARS}/1\n" + "\n".join(rows)
-for text in tune, run(tune, "transpose", "--by", "2"):
-    assert sounds_in(text, 0)[-1][2:4] == (str(Fraction(4, 7) * (COUNT - 1)), "4/7")
+def check_dense_duet():
+    """Half of the bars are on one very wide staff."""
+    rng = random.Random(1)
+    staves = [type_staff(bars, rng) for bars in [BARS // 2] + [2] * (BARS // 4)]
+    duet = "key: Eb\nvoices: 2\n" + ("\n" * 20).join(text for text, _ in staves)
 
-# One sound may be tied through any number of bars, after a pickup that's timed to the finest part.
-TIED = 10 * BARS
-rows = [f"|{cell}" + f"|{cell.replace('r1', 'O~')}" * TIED for cell in cells]
-tune = "pickup: 1/645120\n" + "\n".join(rows).replace("~\n", " \n")
-for command, first, fates in [
-    ("notes", 1, ["listed whole"]),
-    ("notes", 3, ["left out"] * 2),
-    ("transpose", 3, ["cut"] * 2),
-]:
-    arguments = [os.environ["PROGRAM"], command, "--bars", f"{first}-{TIED}"]
-    done = subprocess.run(arguments, input=tune, capture_output=True, text=True, check=True)
-    assert [line.split(" sound is ")[1] for line in done.stderr.splitlines()] == fates
-    assert (f"\t1/645120\t{TIED}\tC5\t" in done.stdout) == (first == 1)
+    assert run(duet, "check").stdout == ""
+    expected = sounds_in(duet, 6)
+    assert len(expected) == sum(sounds for _, sounds in staves)
+    assert all(Fraction(sound[2]) // 1 == int(sound[1]) - 1 for sound in expected)
+    moved = run(duet, "transpose", "--by", "6").stdout
+    assert sounds_in(moved, 0) == expected and moved.count("[") == duet.count("[")
+    check_passage(duet, expected)
+
+
+def check_long_silence():
+    """The note after these silent bars is flagged, and starts later than 2^63 ms."""
+    count = 10 * BARS
+    tune = "time: 1000000000/1\ntempo: 1\n" + staff_of(["r1"] * count + ["O"])
+    moved = run(tune, "transpose", "--by", "2", exit_code=1).stdout
+    assert moved.count("r1") == count
+    for text, pitch in (tune, "C5\t72"), (moved, "D5\t74"):
+        whole = run(text, "notes", exit_code=1).stdout
+        assert whole.split("\t")[-2] == f"{count * 240 * 10**9}.000"
+        alone = run(text, "notes", "--bars", str(count + 1), exit_code=1).stdout
+        assert alone.endswith(f"\n1\t{count + 1}\t0\t1\t{pitch}\t0.000\t240.000\n")
+
+
+def check_bar_of_tuplets():
+    """One bar may hold any number of tuplets, and its last note is still on time."""
+    count = 7 * BARS
+    tune = f"time: {4 * BARS}/1\n {'[7] ' * count}\n" + staff_of([" O  " * count])
+    for text in tune, run(tune, "transpose", "--by", "2").stdout:
+        assert sounds_in(text, 0)[-1][2:4] == (str(Fraction(4, 7) * (count - 1)), "4/7")
+
+
+def check_long_tie():
+    """One sound may be tied through any number of bars, after the shortest pickup."""
+    count = 10 * BARS
+    tune = "pickup: 1/645120\n" + staff_of(["r1"] + ["O~"] * (count - 1) + ["O "])
+    for command, first, fates in [
+        ("notes", 1, ["listed whole"]),
+        ("notes", 3, ["left out"] * 2),
+        ("transpose", 3, ["cut"] * 2),
+    ]:
+        done = run(tune, command, "--bars", f"{first}-{count}")
+        assert [line.split(" sound is ")[1] for line in done.stderr.splitlines()] == fates
+        assert (f"\t1/645120\t{count}\tC5\t" in done.stdout) == (first == 1)
+
+
+if __name__ == "__main__":
+    check_dense_duet()
+    check_long_silence()
+    check_bar_of_tuplets()
+    check_long_tie()
