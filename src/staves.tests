@@ -1,7 +1,6 @@
 import ./helpers { pitches_in, refusal_of }
 import ./pictures { bare, on_staff }
 import ./staff { Cell }
-import ./top_lines { five_lines }
 
 // Returns the positions of the heads on each staff.
 fn heads_in(text: Str) -> List<List<Int>> {
@@ -53,12 +52,7 @@ test "a cell knows its place in the file" {
   expect staff.place(Cell { position: 9, column: 2 }) == Place { line: 12, column: 3 }
 }
 
-test "a staff with the wrong rows is refused" {
-  expect refusal_of("") == "1:1: there's no staff: {five_lines}"
-  expect refusal_of("---\n---\n---\n---\n---\n") == "2:1: {five_lines}"
-  expect refusal_of("---\n\n---\n\n---\n\n---\n") == "1:1: {five_lines}"
-  expect refusal_of("---\n\n\n{bare}") == "3:1: {five_lines}"
-  expect refusal_of("{bare}\n---\n") == "11:1: {five_lines}"
+test "a row that can't be part of a staff is refused" {
   expect refusal_of("{bare} -O-\n") == "10:2: this ledger line is on a space's row"
   expect refusal_of("{bare}key: G\n") == "10:1: settings go above the first staff"
   expect refusal_of("{bare} {each("\t", "♯")}O\n").starts_with("10:2: a staff can't hold a tab")

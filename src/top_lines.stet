@@ -3,7 +3,7 @@ import ./brackets { before_brackets, is_line_under_bracket, misplaced_bracket }
 import ./lines { line_start }
 import ./staff { top_line }
 
-pub const five_lines =
+const five_lines =
   "a staff is five lines of dashes from the left margin, with a row between each two"
 
 fn starts_at_margin(line: Str) -> Bool { line.starts_with("-") or line.starts_with("|") }

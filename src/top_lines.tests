@@ -1,3 +1,14 @@
+import ./helpers { refusal_of }
+import ./pictures { bare }
+
+test "a staff with the wrong rows is refused" {
+  expect refusal_of("") == "1:1: there's no staff: {five_lines}"
+  expect refusal_of("---\n---\n---\n---\n---\n") == "2:1: {five_lines}"
+  expect refusal_of("---\n\n---\n\n---\n\n---\n") == "1:1: {five_lines}"
+  expect refusal_of("---\n\n\n{bare}") == "3:1: {five_lines}"
+  expect refusal_of("{bare}\n---\n") == "11:1: {five_lines}"
+}
+
 // Says whether the first of these rows is taken for a top line that a bracket hides.
 fn is_hidden(rows: Str) -> Bool { hides_top_line(rows.lines(), 0) }
 
