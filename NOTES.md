@@ -19,8 +19,8 @@
 8. **Passages.** A note in a passage has the pitch that it has in the whole tune, moved only by the
    semitones that I asked for. Whenever a tie crosses an end of the passage, I'm told, and never
    otherwise.
-9. **Nothing is ignored.** No mark that I typed is silently ignored, and no setting or note is hidden
-   behind a lone CR. If something can't be read, I'm told where it is.
+9. **Nothing is ignored.** No mark that I typed is silently ignored, and no setting or note is
+   hidden behind a lone CR. If something can't be read, I'm told where it is.
 
 ## Other rules
 These are the ones that neither SPEC.md nor README.md gives.
